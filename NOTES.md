@@ -1,0 +1,15 @@
+# Notes
+
+## Open questions about the spec
+- **Can the target be a node that has children?** We say yes, since the spec gives every node a likelihood. "Under a node" includes the node itself.
+- **Does a likelihood of 0 rule a node out?** We say no, since a truthful answer must never lose the target. So a node that's only a heading stays a candidate, and a search may spend a question to tell it from its last child.
+- **Does a branch that can't be tested hide the branches inside it?** We say no. Only the question about that one node is barred, and the same goes for a skip.
+- **What "best divides the remaining weight for its cost"?** We take the question that's expected to rule out the most likelihood for each unit of cost, which is the one with the highest `yes × no / cost`.
+
+## Rules that must always hold
+1. If I answer truthfully, the node that I'm looking for is never eliminated.
+2. I'm never asked a pointless question: whichever way I answer, some candidates stay and some go.
+3. I'm never asked about a branch that can't be tested, or one that I've skipped.
+4. The search stops only when no allowed question separates the candidates, and then I get all of them, with no guess.
+5. No allowed question divides the remaining likelihood better for its cost than the one I'm asked.
+6. The written plan asks what a live search would ask, and its expected cost is what following it costs on average.

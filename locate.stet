@@ -1,0 +1,3 @@
+// Chooses which branch to ask about next, in order to find one unknown node in a tree.
+
+pub module
