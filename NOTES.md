@@ -13,3 +13,7 @@
 4. The search stops only when no allowed question separates the candidates, and then I get all of them, with no guess.
 5. No allowed question divides the remaining likelihood better for its cost than the one I'm asked.
 6. The written plan asks what a live search would ask, and its expected cost is what following it costs on average.
+
+## Other rules
+- Nodes may be given in any order. "Tree order" is depth first, with siblings in the order that they were given.
+- Names are compared byte for byte.
