@@ -1,0 +1,37 @@
+// Decides which of two questions divides the candidates better for its cost.
+
+pub type Amount = Int where it >= 0
+
+// The candidates that one answer would leave.
+pub data Side { count: Amount, likelihood: Amount }
+
+pub data Split { yes: Side, no: Side, cost: Amount }
+
+// A question is expected to rule out 2 * yes * no / (yes + no) of the likelihood, and yes + no is
+// the same for every question, so they're ranked by yes * no / cost. Free questions come first, and
+// are ranked by yes * no. Ties go to the one that divides the number of candidates better, which
+// keeps the search short where the likelihoods are all 0.
+pub fn Split.beats(self, other: Split) -> Bool {
+  if (@cost == 0) != (other.cost == 0) { return @cost == 0 }
+
+  price = max(@cost, 1)
+  other_price = max(other.cost, 1)
+  order = compare_fractions(@likelihood_product(), price, other.likelihood_product(), other_price)
+  if order != 0 { return order > 0 }
+  compare_fractions(@count_product(), price, other.count_product(), other_price) > 0
+}
+
+fn Split.likelihood_product(self) -> i128 { i128(@yes.likelihood) * @no.likelihood }
+
+fn Split.count_product(self) -> i128 { i128(@yes.count) * @no.count }
+
+// Returns a number with the sign of a / b - c / d.
+fn compare_fractions(a: i128, b: Int, c: i128, d: Int) -> i128 {
+  require a >= 0 and b > 0 and c >= 0 and d > 0
+
+  if a <= Int.max_value() and c <= Int.max_value() { return a * d - c * b }
+
+  // Here a * d might not fit, so the whole parts are compared first, and then the remainders.
+  wholes = a / b - c / d
+  if wholes != 0 { wholes } else { (a % b) * d - (c % d) * b }
+}
