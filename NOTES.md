@@ -17,3 +17,6 @@
 ## Other rules
 - Nodes may be given in any order. "Tree order" is depth first, with siblings in the order that they were given.
 - Names are compared byte for byte.
+- A question that costs 0 is asked before any that doesn't, and free questions are ranked by `yes × no`.
+- A tie goes to the question that better divides the number of candidates for its cost, and then to the first in tree order.
+- An answer may be about any node, and not only the one that was proposed. One that tells us nothing new is accepted.

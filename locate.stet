@@ -2,8 +2,18 @@
 
 pub module
 
+import ./search
+import ./split
 import ./tree
+
+pub type Amount = split.Amount
 
 pub type Node = tree.Node
 pub type Tree = tree.Tree
 pub type TreeError = tree.TreeError
+
+pub type Search = search.Search
+pub type SearchError = search.SearchError
+pub type Next = search.Next
+pub type Question = search.Question
+pub type Side = split.Side

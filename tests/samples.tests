@@ -6,6 +6,16 @@ pub fn node(name: Str, parent: Str?, likelihood: Int = 1, cost: Int? = 1) -> Nod
   Node { name, parent, likelihood, cost }
 }
 
+pub fn lamp() -> List<Node> {
+  [
+    node("lamp", none, 0, none),
+    node("supply", "lamp", 1, 2),
+    node("fuse", "supply", 3, 4),
+    node("cord", "supply", 1, none),
+    node("bulb", "lamp", 5, 3),
+  ]
+}
+
 // Few values make for many ties, zeros and free questions.
 pub type Small = Int where 0 <= it <= 4
 pub data Sprout { parent: u8, likelihood: Small, cost: Small? }
