@@ -11,12 +11,14 @@ pub data Choice { branch: Int, split: Split }
 
 // Returns none if no allowed question separates the candidates. Of equally good questions, it
 // returns the first.
-pub fn best_question(tree: Tree, candidates: [Int]) -> Choice? {
+pub fn best_question(tree: Tree, skipped: Set<Int>, candidates: [Int]) -> Choice? {
   totals = running_totals(tree, candidates)
   var best: Choice? = none
   for start in 1..candidates.size {
     branch = candidates[start]
     cost = tree.nodes[branch].cost else continue
+    if skipped.has(branch) { continue }
+
     end = end_of_branch(tree, candidates, start)
     yes = Side { count: end - start, likelihood: totals[end] - totals[start] }
     no = Side {

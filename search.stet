@@ -22,17 +22,17 @@ SearchError is Shown {
   }
 }
 
-pub type Search { tree: Tree, remaining: List<Int> }
+pub type Search { tree: Tree, remaining: List<Int>, skipped: Set<Int> }
 
 // Every node starts as a candidate, even one whose likelihood is 0.
 pub fn Search.new(take tree: Tree) -> Search {
   remaining = List.filled_by(tree.nodes.size, position => position)
-  Search { tree, remaining }
+  Search { tree, remaining, skipped: Set() }
 }
 
 // Returns the best question, or the outcome if there's nothing left to ask.
 pub fn Search.next(self) -> Next {
-  if best_question(@tree, @remaining) is some(choice) {
+  if best_question(@tree, @skipped, @remaining) is some(choice) {
     split = choice.split
     branch = @tree.nodes[choice.branch].name
     return :ask(Question { branch, cost: split.cost, yes: split.yes, no: split.no })
@@ -49,6 +49,13 @@ pub fn Search.answer(edit self, branch: Str, is_under: Bool) fails SearchError {
   kept = pruned(@tree, @remaining, position, is_under)
   if kept.is_empty() { fail SearchError.contradiction(branch) }
   @remaining = kept
+}
+
+// Never proposes this question again. Those about branches inside it are still allowed, and so is
+// an answer to it, if one turns up later.
+pub fn Search.skip(edit self, branch: Str) fails SearchError {
+  position = @tree.positions.get(branch) else fail SearchError.unknown_branch(branch)
+  @skipped.add(position)
 }
 
 // Returns the nodes that agree with every answer so far, in tree order.

@@ -13,7 +13,7 @@ fn in_tree_order(nodes: [Node], parent: Str?) -> List<Node> {
     .flat_map(node => [node] + in_tree_order(nodes, node.name))
 }
 
-pub data Model { nodes: List<Node>, candidates: List<Node> }
+pub data Model { nodes: List<Node>, candidates: List<Node>, skipped: List<Text> = [] }
 
 pub fn Model.new(given: [Node]) -> Model {
   nodes = in_tree_order(given, none)
@@ -51,6 +51,7 @@ pub fn Model.next(self) -> Next {
   var best: Question? = none
   for node in @nodes {
     cost = node.cost else continue
+    if @skipped.has(node.name) { continue }
     question = Question {
       branch: node.name,
       cost,

@@ -49,6 +49,24 @@ test "an answer that's refused changes nothing" {
   expect search.candidates() == ["supply", "fuse", "cord"]
 }
 
+test "a skipped question isn't asked again, even when it's the only one that would help" {
+  var search = start(lamp())
+  search.skip("supply")
+  expect search.candidates().size == 5 and proposed(search) == "bulb"
+  search.answer("bulb", false)
+  expect proposed(search) == "fuse"
+  search.answer("fuse", false)
+  expect search.next() == :undecided(["lamp", "supply", "cord"])
+
+  search.answer("supply", false)
+  expect search.next() == :found("lamp")
+}
+
+test "only a node in the tree can be skipped" {
+  var search = start(lamp())
+  expect search.skip("shade") fails :unknown_branch("shade")
+}
+
 test "truthful answers never lose the target" (sketch: Sketch, pick: u8) {
   nodes = sketch.nodes()
   target = nodes[Int(pick) % nodes.size].name
@@ -61,7 +79,7 @@ test "truthful answers never lose the target" (sketch: Sketch, pick: u8) {
 }
 
 // A move is about the question that was proposed, or else about the node that its number picks.
-type Move = answer(u8?, Bool)
+type Move = answer(u8?, Bool) | skip(u8?)
 
 fn subject(search: Search, nodes: [Node], pick: u8?) -> Text? {
   if pick is some(number) { nodes[Int(number) % nodes.size].name } else { proposed(search) }
@@ -80,6 +98,11 @@ test "a search agrees with the plain model" (sketch: Sketch, moves: List<Move>) 
         } else {
           expect search.answer(branch, is_under) fails :contradiction(_)
         }
+      }
+      :skip(pick) => {
+        branch = subject(search, nodes, pick) else continue
+        search.skip(branch)
+        plain.skipped.push(branch)
       }
     }
 
