@@ -20,3 +20,4 @@
 - A question that costs 0 is asked before any that doesn't, and free questions are ranked by `yes × no`.
 - A tie goes to the question that better divides the number of candidates for its cost, and then to the first in tree order.
 - An answer may be about any node, and not only the one that was proposed. One that tells us nothing new is accepted.
+- A plan starts from where its search stands, so its expected cost leaves out what's been spent. If no candidate has any likelihood, that cost treats them as equally likely.

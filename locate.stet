@@ -2,6 +2,7 @@
 
 pub module
 
+import ./plan
 import ./search
 import ./split
 import ./tree
@@ -17,3 +18,7 @@ pub type SearchError = search.SearchError
 pub type Next = search.Next
 pub type Question = search.Question
 pub type Side = split.Side
+
+pub type Plan = plan.Plan
+pub type Step = plan.Step
+pub type Lead = plan.Lead

@@ -1,5 +1,6 @@
 // One search for one unknown node, an answer at a time.
 import ./candidates { best_question, pruned }
+import ./plan { Plan, plan_for }
 import ./split { Side }
 import ./tree { Tree }
 
@@ -60,3 +61,6 @@ pub fn Search.skip(edit self, branch: Str) fails SearchError {
 
 // Returns the nodes that agree with every answer so far, in tree order.
 pub fn Search.candidates(self) -> List<Text> { @remaining.map(node => @tree.nodes[node].name) }
+
+// Returns all that this search would ask from here on, if nothing more is skipped.
+pub fn Search.plan(self) -> Plan { plan_for(@tree, @skipped, @remaining) }

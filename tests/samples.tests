@@ -1,10 +1,12 @@
 // Trees for the tests to use.
-import locate { Node }
+import locate { Node, Search, Tree }
 import random
 
 pub fn node(name: Str, parent: Str?, likelihood: Int = 1, cost: Int? = 1) -> Node {
   Node { name, parent, likelihood, cost }
 }
+
+pub fn start(nodes: [Node]) -> Search { Search.new(Tree.new(nodes)) }
 
 pub fn lamp() -> List<Node> {
   [

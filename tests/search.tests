@@ -1,8 +1,6 @@
-import locate { Node, Question, Search, Side, Tree }
+import locate { Node, Question, Search, Side }
 import ./model { Model }
-import ./samples { Sketch, lamp, node }
-
-fn start(nodes: [Node]) -> Search { Search.new(Tree.new(nodes)) }
+import ./samples { Sketch, lamp, node, start }
 
 fn proposed(search: Search) -> Text? {
   if search.next() is :ask(question) { question.branch } else { none }

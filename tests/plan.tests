@@ -1,0 +1,89 @@
+import locate { Node, Plan, Search, Step }
+import ./model
+import ./samples { Sketch, lamp, node, start }
+
+test "a plan has every question, and its expected cost" {
+  plan = start(lamp()).plan()
+  expect plan.start == :step(0)
+  expect plan.steps == [
+    Step { branch: "supply", cost: 2, if_yes: :step(1), if_no: :step(2) },
+    Step { branch: "fuse", cost: 4, if_yes: :found("fuse"), if_no: :undecided(["supply", "cord"]) },
+    Step { branch: "bulb", cost: 3, if_yes: :found("bulb"), if_no: :found("lamp") },
+  ]
+
+  expect plan.expected_cost == 5.5  // This is 2, and then 4 or 3 with an even chance.
+}
+
+test "a plan with nothing to ask costs nothing" {
+  expect start([node("a", none)]).plan()
+    == Plan { start: :found("a"), steps: [], expected_cost: 0.0 }
+  plan = start([node("a", none), node("b", "a", 1, none)]).plan()
+  expect plan == Plan { start: :undecided(["a", "b"]), steps: [], expected_cost: 0.0 }
+}
+
+test "with no likelihoods to go by, a chain is cut in half each time" {
+  chain =
+    List.filled_by(8, i => if i == 0 { node("n0", none, 0) } else { node("n{i}", "n{i - 1}", 0) })
+  expect start(chain).plan().expected_cost == 3.0
+}
+
+test "the largest likelihoods and costs don't overflow" {
+  half = Int.max_value() / 2
+  most = Int.max_value()
+  plan = start([node("a", none, 0), node("b", "a", half, most), node("c", "a", half, most)]).plan()
+  expect plan.expected_cost == 1.5 * F64(most)
+}
+
+// Follows the plan beside a live search, and returns what the questions cost.
+fn follow(plan: Plan, take search: Search, nodes: [Node], target: Str) -> Int {
+  var lead = copy plan.start, spent = 0
+  loop {
+    match search.next() {
+      :ask(question) => {
+        :step(number) = lead else panic("the plan ends too soon")
+        step = plan.steps[number]
+        expect step.branch == question.branch and step.cost == question.cost
+        is_under = model.is_under(nodes, target, step.branch)
+        search.answer(step.branch, is_under)
+        spent += step.cost
+        lead = if is_under { step.if_yes } else { step.if_no }
+        if lead is :step(later) { expect later > number }
+      }
+      :found(name) => {
+        expect name == target and lead == :found(name)
+        return spent
+      }
+      :undecided(names) => {
+        expect names.has(target) and lead == :undecided(names)
+        return spent
+      }
+    }
+  }
+}
+
+test "a plan does what a live search does, at the cost that it says" (
+  sketch: Sketch,
+  skips: List<u8>,
+  ruled_out: u8?,
+) {
+  nodes = sketch.nodes()
+  var search = start(nodes)
+  for pick in skips.first_items(2) { search.skip(nodes[Int(pick) % nodes.size].name) }
+  if ruled_out is some(pick) {
+    branch = nodes[Int(pick) % nodes.size]
+    if branch.parent is not none { search.answer(branch.name, false) }
+  }
+
+  plan = search.plan()
+  targets = nodes.filter(each => search.candidates().has(each.name))
+  are_equal = targets.all(target => target.likelihood == 0)
+  var spent = 0, total = 0
+  for target in targets {
+    weight = if are_equal { 1 } else { target.likelihood }
+    spent += weight * follow(plan, search, nodes, target.name)
+    total += weight
+  }
+
+  expect (plan.expected_cost - F64(spent) / F64(total)).abs() < 1e-9
+  expect plan.steps.size < targets.size
+}
