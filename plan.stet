@@ -1,4 +1,5 @@
 // Works out every question that a search could ask, and what they're expected to cost.
+import json
 import ./candidates { Choice, best_question, pruned }
 import ./split { Side, Split }
 import ./tree { Tree }
@@ -12,6 +13,31 @@ pub data Step { branch: Text, cost: Int, if_yes: Lead, if_no: Lead }
 // The steps are a flat list, since a plan may be as deep as it is large. A step only leads to later
 // ones. The expected cost is the average, by likelihood, of what it costs to reach each candidate.
 pub data Plan { start: Lead, steps: List<Step>, expected_cost: F64 }
+
+// The text numbers the steps from 1. Names are quoted as in JSON, so that a comma or a line break
+// in one can't be misread.
+Plan is Shown {
+  fn text(self) -> Text {
+    var text = ""
+    if @steps.is_empty() { text.add("Nothing to ask: {describe(@start)}\n") }
+    for index, step in @steps {
+      text.add("{index + 1}. Is it at or under {json.quote(step.branch)}? (cost {step.cost})\n")
+      text.add("   yes: {describe(step.if_yes)}\n")
+      text.add("   no: {describe(step.if_no)}\n")
+    }
+
+    text.add("Expected cost: {@expected_cost.to_fixed(2)}")
+    text
+  }
+}
+
+fn describe(lead: Lead) -> Text {
+  match lead {
+    :step(index) => "go to {index + 1}"
+    :found(name) => "it's {json.quote(name)}"
+    :undecided(names) => "it's one of {names.map(name => json.quote(name)).join(", ")}"
+  }
+}
 
 // A question that has been given its number, but whose answers haven't been followed yet.
 type Waiting { choice: Choice, candidates: List<Int> }

@@ -34,6 +34,26 @@ test "the largest likelihoods and costs don't overflow" {
   expect plan.expected_cost == 1.5 * F64(most)
 }
 
+test "a plan is written out as numbered questions" {
+  expect "{start(lamp()).plan()}" == """
+    1. Is it at or under "supply"? (cost 2)
+       yes: go to 2
+       no: go to 3
+    2. Is it at or under "fuse"? (cost 4)
+       yes: it's "fuse"
+       no: it's one of "supply", "cord"
+    3. Is it at or under "bulb"? (cost 3)
+       yes: it's "bulb"
+       no: it's "lamp"
+    Expected cost: 5.50
+    """
+}
+
+test "a name can't add a line to the written plan" {
+  plan = start([node("a\n\"b", none)]).plan()
+  expect plan.text().lines() == [`Nothing to ask: it's "a\n\"b"`, "Expected cost: 0.00"]
+}
+
 // Follows the plan beside a live search, and returns what the questions cost.
 fn follow(plan: Plan, take search: Search, nodes: [Node], target: Str) -> Int {
   var lead = copy plan.start, spent = 0
