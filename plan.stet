@@ -1,6 +1,6 @@
 // Works out every question that a search could ask, and what they're expected to cost.
 import json
-import ./candidates { Choice, best_question, pruned }
+import ./candidates { Choice, are_connected, best_question, is_open, pruned }
 import ./split { Side, Split }
 import ./tree { Tree }
 
@@ -45,12 +45,16 @@ type Waiting { choice: Choice, candidates: List<Int> }
 type Queue { waiting: Deque<Waiting> = Deque(), numbered: Int = 0 }
 
 pub fn plan_for(tree: Tree, skipped: Set<Int>, candidates: [Int]) -> Plan {
+  proved require are_connected(tree, candidates)
+
   total = candidates.sum(node => tree.nodes[node].likelihood)
   whole = Side { count: candidates.size, likelihood: total }
 
   var queue = Queue {}, steps = List<Step>(), expected_cost = 0.0
   start = queue.lead_to(tree, skipped, candidates)
   while queue.waiting.pop_front() is some(next) {
+    invariant queue.is_sound(tree, skipped)
+
     branch = next.choice.branch
     split = next.choice.split
     if_yes = queue.lead_to(tree, skipped, pruned(tree, next.candidates, branch, true))
@@ -64,6 +68,9 @@ pub fn plan_for(tree: Tree, skipped: Set<Int>, candidates: [Int]) -> Plan {
 
 // Queues the question for these candidates, or returns their outcome if there isn't one.
 fn Queue.lead_to(edit self, tree: Tree, skipped: Set<Int>, take candidates: List<Int>) -> Lead {
+  proved require are_connected(tree, candidates) and @is_sound(tree, skipped)
+  claim @is_sound(tree, skipped)
+
   if best_question(tree, skipped, candidates) is some(choice) {
     @waiting.push_back(Waiting { choice, candidates })
     @numbered += 1
@@ -81,4 +88,11 @@ fn chance_of_asking(split: Split, whole: Side) -> F64 {
   }
 
   F64(split.yes.likelihood + split.no.likelihood) / F64(whole.likelihood)
+}
+
+spec fn Queue.is_sound(self, tree: Tree, skipped: Set<Int>) -> Bool {
+  every next in @waiting {
+    are_connected(tree, next.candidates)
+      and is_open(tree, skipped, next.candidates, next.choice.branch)
+  }
 }

@@ -1,5 +1,5 @@
 // One search for one unknown node, an answer at a time.
-import ./candidates { best_question, pruned }
+import ./candidates { are_connected, best_question, pruned }
 import ./plan { Plan, plan_for }
 import ./split { Side }
 import ./tree { Tree }
@@ -23,16 +23,43 @@ SearchError is Shown {
   }
 }
 
-pub type Search { tree: Tree, remaining: List<Int>, skipped: Set<Int> }
+pub type Search { pub readonly tree: Tree, remaining: List<Int>, skipped: Set<Int> }
+  claim are_connected(@tree, @remaining)
+  claim every pub method {
+    identical(@tree, old @tree) and every name: Text {
+      if (old self).is_skipped(name) { @is_skipped(name) }
+    }
+  }
 
 // Every node starts as a candidate, even one whose likelihood is 0.
 pub fn Search.new(take tree: Tree) -> Search {
+  claim identical(result.tree, old tree)
+  claim every node in result.tree.nodes {
+    result.is_candidate(node.name) and not result.is_skipped(node.name)
+  }
+
   remaining = List.filled_by(tree.nodes.size, position => position)
   Search { tree, remaining, skipped: Set() }
 }
 
 // Returns the best question, or the outcome if there's nothing left to ask.
 pub fn Search.next(self) -> Next {
+  claim if result is :ask(question) {
+    @may_ask(question.branch) and @is_separated_by(question.branch)
+  }
+
+  claim if result is not :ask(_) {
+    every node in @tree.nodes { not (@may_ask(node.name) and @is_separated_by(node.name)) }
+  }
+
+  claim if result is :found(found) {
+    every name: Text { @is_candidate(name) == (name == found) }
+  }
+
+  claim if result is :undecided(names) {
+    names.size >= 2 and every name: Text { @is_candidate(name) == names.has(name) }
+  }
+
   if best_question(@tree, @skipped, @remaining) is some(choice) {
     split = choice.split
     branch = @tree.nodes[choice.branch].name
@@ -46,6 +73,16 @@ pub fn Search.next(self) -> Next {
 // Records whether the target is under a branch, which needn't be the one that was proposed. An
 // answer that's refused changes nothing.
 pub fn Search.answer(edit self, branch: Str, is_under: Bool) fails SearchError {
+  claim succeeds == (@tree.positions.has(branch) and (old self).could_answer(branch, is_under))
+  claim if fails { identical(self, old self) }
+  claim identical(@skipped, old @skipped)
+  claim if succeeds {
+    every name: Text {
+      @is_candidate(name)
+        == ((old self).is_candidate(name) and @tree.is_under(name, branch) == is_under)
+    }
+  }
+
   position = @tree.positions.get(branch) else fail SearchError.unknown_branch(branch)
   kept = pruned(@tree, @remaining, position, is_under)
   if kept.is_empty() { fail SearchError.contradiction(branch) }
@@ -55,12 +92,49 @@ pub fn Search.answer(edit self, branch: Str, is_under: Bool) fails SearchError {
 // Never proposes this question again. Those about branches inside it are still allowed, and so is
 // an answer to it, if one turns up later.
 pub fn Search.skip(edit self, branch: Str) fails SearchError {
+  claim succeeds == @tree.positions.has(branch)
+  claim every name: Text {
+    @is_skipped(name) == ((old self).is_skipped(name) or (succeeds and name == branch))
+  }
+
+  claim @remaining == old @remaining
+
   position = @tree.positions.get(branch) else fail SearchError.unknown_branch(branch)
   @skipped.add(position)
 }
 
 // Returns the nodes that agree with every answer so far, in tree order.
-pub fn Search.candidates(self) -> List<Text> { @remaining.map(node => @tree.nodes[node].name) }
+pub fn Search.candidates(self) -> List<Text> {
+  claim result.size == @remaining.size
+  claim every name: Text { result.has(name) == @is_candidate(name) }
+
+  @remaining.map(node => @tree.nodes[node].name)
+}
 
 // Returns all that this search would ask from here on, if nothing more is skipped.
 pub fn Search.plan(self) -> Plan { plan_for(@tree, @skipped, @remaining) }
+
+// The claims above are written in these terms.
+
+pub spec fn Search.is_candidate(self, name: Str) -> Bool {
+  @tree.positions.get(name) is some(position) and @remaining.has(position)
+}
+
+pub spec fn Search.is_skipped(self, name: Str) -> Bool {
+  @tree.positions.get(name) is some(position) and @skipped.has(position)
+}
+
+pub spec fn Search.may_ask(self, branch: Str) -> Bool {
+  @tree.positions.get(branch) is some(position)
+    and @tree.nodes[position].cost is not none
+    and not @is_skipped(branch)
+}
+
+// Whether this would be the truthful answer for some candidate.
+pub spec fn Search.could_answer(self, branch: Str, is_under: Bool) -> Bool {
+  any node in @remaining { @tree.is_under(@tree.nodes[node].name, branch) == is_under }
+}
+
+pub spec fn Search.is_separated_by(self, branch: Str) -> Bool {
+  @could_answer(branch, true) and @could_answer(branch, false)
+}
