@@ -4,7 +4,9 @@
 // one off, so they always form one connected piece of the tree. The branches that separate them are
 // therefore just the candidates themselves, apart from the first, which has all the others under
 // it.
-import ./split { Side, Split }
+part proofs/candidates
+
+import ./split { Side, Split, is_better_value, stays_beaten }
 import ./tree { Tree }
 
 pub data Choice { branch: Int, split: Split }
@@ -14,6 +16,15 @@ pub data Choice { branch: Int, split: Split }
 pub fn best_question(tree: Tree, skipped: Set<Int>, candidates: [Int]) -> Choice? {
   proved require are_connected(tree, candidates)
   claim if result is some(choice) { is_open(tree, skipped, candidates, choice.branch) }
+  claim if result is some(choice) { is_measured(tree, candidates, choice) }
+  claim if result is some(choice) {
+    every branch in 0..tree.nodes.size {
+      if is_open(tree, skipped, candidates, branch) {
+        not outdoes(tree, candidates, branch, choice.split)
+      }
+    }
+  }
+
   claim if result is none {
     every branch in 0..tree.nodes.size { not is_open(tree, skipped, candidates, branch) }
   }
@@ -22,6 +33,15 @@ pub fn best_question(tree: Tree, skipped: Set<Int>, candidates: [Int]) -> Choice
   var best: Choice? = none
   for start in 1..candidates.size {
     invariant if best is some(leader) { is_open(tree, skipped, candidates, leader.branch) }
+    invariant if best is some(leader) { is_measured(tree, candidates, leader) }
+    invariant if best is some(leader) {
+      every at in 1..start {
+        if is_allowed(tree, skipped, candidates[at]) {
+          not outdoes(tree, candidates, candidates[at], leader.split)
+        }
+      }
+    }
+
     invariant if best is none {
       every at in 1..start { not is_allowed(tree, skipped, candidates[at]) }
     }
@@ -38,7 +58,10 @@ pub fn best_question(tree: Tree, skipped: Set<Int>, candidates: [Int]) -> Choice
     }
 
     split = Split { yes, no, cost }
+    proof measure_run(tree, candidates, start, end)
+    prove is_measured(tree, candidates, Choice { branch, split })
     if best is some(leader) and not split.beats(leader.split) { continue }
+    proof if best is some(leader) { passes_the_lead(tree, candidates, leader.split, split) }
     best = Choice { branch, split }
   }
 
@@ -59,19 +82,38 @@ pub fn pruned(tree: Tree, candidates: [Int], branch: Int, is_under: Bool) -> Lis
 
 // Item i of the result is the likelihood of the first i candidates.
 fn running_totals(tree: Tree, candidates: [Int]) -> List<Int> {
+  claim result.size == candidates.size + 1
+  claim every i in 0..=candidates.size { result[i] == likelihood_of(tree, candidates[..i]) }
+
   var totals = List.filled(candidates.size + 1, 0)
-  for at, node in candidates { totals[at + 1] = totals[at] + tree.nodes[node].likelihood }
+  for at, node in candidates {
+    invariant totals.size == candidates.size + 1
+    invariant every i in 0..=at { totals[i] == likelihood_of(tree, candidates[..i]) }
+
+    totals[at + 1] = totals[at] + tree.nodes[node].likelihood
+  }
+
   totals
 }
 
 // The candidates under candidates[start] are those in start..result.
 fn end_of_branch(tree: Tree, candidates: [Int], start: Int) -> Int {
+  proved require are_connected(tree, candidates) and 0 <= start < candidates.size
+  claim is_run(tree, candidates, start, result)
+
+  proof rises_by_at_least_one(candidates)
   branch = candidates[start]
   end = tree.ends[branch]
 
   // Most branches are small, and none holds more candidates than it has nodes.
   limit = min(start + (end - branch), candidates.size)
   start + candidates[start..limit].partition_point(node => node < end)
+}
+
+// The claims above are written in these terms.
+
+spec fn is_in_branch(tree: Tree, branch: Int, node: Int) -> Bool {
+  branch <= node < (tree.ends.get(branch) else 0)
 }
 
 // The candidates are in rising order and all under the first, with no gaps on the way down to any.
@@ -81,10 +123,10 @@ pub spec fn are_connected(tree: Tree, candidates: [Int]) -> Bool {
     and (every i in 0..candidates.size {
       every j in 0..i { candidates[j] < candidates[i] }
     })
-    and (every node in candidates { tree.covers(candidates[0], node) })
+    and (every node in candidates { is_in_branch(tree, candidates[0], node) })
     and every node in candidates {
       every above in candidates[0]..node {
-        if tree.covers(above, node) { candidates.has(above) }
+        if is_in_branch(tree, above, node) { candidates.has(above) }
       }
     }
 }
@@ -96,6 +138,44 @@ spec fn is_allowed(tree: Tree, skipped: Set<Int>, branch: Int) -> Bool {
 // Whether a question is allowed, and has candidates on both sides.
 pub spec fn is_open(tree: Tree, skipped: Set<Int>, candidates: [Int], branch: Int) -> Bool {
   is_allowed(tree, skipped, branch)
-    and (any node in candidates { tree.covers(branch, node) })
-    and any node in candidates { not tree.covers(branch, node) }
+    and (any node in candidates { is_in_branch(tree, branch, node) })
+    and any node in candidates { not is_in_branch(tree, branch, node) }
+}
+
+spec fn likelihood_of(tree: Tree, nodes: [Int]) -> Int {
+  nodes.sum(node => tree.nodes.get(node)?.likelihood else 0)
+}
+
+// The candidates for which `is_under` is the truthful answer.
+spec fn on_side(tree: Tree, candidates: [Int], branch: Int, is_under: Bool) -> [Int] {
+  candidates.filter(node => is_in_branch(tree, branch, node) == is_under)
+}
+
+spec fn describes(side: Side, tree: Tree, nodes: [Int]) -> Bool {
+  side.count == nodes.size and side.likelihood == likelihood_of(tree, nodes)
+}
+
+// Whether a choice's numbers are the true ones for its branch.
+pub spec fn is_measured(tree: Tree, candidates: [Int], choice: Choice) -> Bool {
+  tree.nodes.get(choice.branch)?.cost == choice.split.cost
+    and describes(choice.split.yes, tree, on_side(tree, candidates, choice.branch, true))
+    and describes(choice.split.no, tree, on_side(tree, candidates, choice.branch, false))
+}
+
+spec fn gain_of(tree: Tree, candidates: [Int], branch: Int) -> Int {
+  likelihood_of(tree, on_side(tree, candidates, branch, true))
+    * likelihood_of(tree, on_side(tree, candidates, branch, false))
+}
+
+// Whether asking about a branch would divide the likelihood better for its cost than `split` does.
+pub spec fn outdoes(tree: Tree, candidates: [Int], branch: Int, split: Split) -> Bool {
+  tree.nodes.get(branch)?.cost is some(cost)
+    and is_better_value(gain_of(tree, candidates, branch), cost, split.gain(), split.cost)
+}
+
+// Whether the candidates under candidates[start] are just those in start..end.
+spec fn is_run(tree: Tree, candidates: [Int], start: Int, end: Int) -> Bool {
+  0 <= start < end <= candidates.size and every at, node in candidates {
+    is_in_branch(tree, candidates[start], node) == (start <= at < end)
+  }
 }

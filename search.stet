@@ -1,11 +1,11 @@
 // One search for one unknown node, an answer at a time.
-import ./candidates { are_connected, best_question, pruned }
+import ./candidates { Choice, are_connected, best_question, is_measured, outdoes, pruned }
 import ./plan { Plan, plan_for }
-import ./split { Side }
+import ./split { Amount, Side, Split }
 import ./tree { Tree }
 
 // "Is the target `branch`, or anywhere under it?" `yes` and `no` are what each answer would leave.
-pub data Question { branch: Text, cost: Int, yes: Side, no: Side }
+pub data Question { branch: Text, cost: Amount, yes: Side, no: Side }
 
 pub type Next =
   | ask(Question)
@@ -46,6 +46,15 @@ pub fn Search.new(take tree: Tree) -> Search {
 pub fn Search.next(self) -> Next {
   claim if result is :ask(question) {
     @may_ask(question.branch) and @is_separated_by(question.branch)
+  }
+
+  claim if result is :ask(question) { @is_truly_described(question) }
+  claim if result is :ask(question) {
+    every node in @tree.nodes {
+      if @may_ask(node.name) and @is_separated_by(node.name) {
+        not @would_outdo(node.name, question)
+      }
+    }
   }
 
   claim if result is not :ask(_) {
@@ -137,4 +146,17 @@ pub spec fn Search.could_answer(self, branch: Str, is_under: Bool) -> Bool {
 
 pub spec fn Search.is_separated_by(self, branch: Str) -> Bool {
   @could_answer(branch, true) and @could_answer(branch, false)
+}
+
+spec fn Question.split(self) -> Split { Split { yes: @yes, no: @no, cost: @cost } }
+
+// Whether a question has its branch's cost, and the true count and likelihood on each side.
+pub spec fn Search.is_truly_described(self, question: Question) -> Bool {
+  @tree.positions.get(question.branch) is some(branch)
+    and is_measured(@tree, @remaining, Choice { branch, split: question.split() })
+}
+
+pub spec fn Search.would_outdo(self, branch: Str, question: Question) -> Bool {
+  @tree.positions.get(branch) is some(position)
+    and outdoes(@tree, @remaining, position, question.split())
 }

@@ -1,5 +1,7 @@
 // Decides which of two questions divides the candidates better for its cost.
 
+part proofs/split
+
 pub type Amount = Int where it >= 0
 
 // The candidates that one answer would leave.
@@ -12,6 +14,9 @@ pub data Split { yes: Side, no: Side, cost: Amount }
 // are ranked by yes * no. Ties go to the one that divides the number of candidates better, which
 // keeps the search short where the likelihoods are all 0.
 pub fn Split.beats(self, other: Split) -> Bool {
+  claim if is_better_value(@gain(), @cost, other.gain(), other.cost) { result }
+  claim if is_better_value(other.gain(), other.cost, @gain(), @cost) { not result }
+
   if (@cost == 0) != (other.cost == 0) { return @cost == 0 }
 
   price = max(@cost, 1)
@@ -28,10 +33,22 @@ fn Split.count_product(self) -> i128 { i128(@yes.count) * @no.count }
 // Returns a number with the sign of a / b - c / d.
 fn compare_fractions(a: i128, b: Int, c: i128, d: Int) -> i128 {
   require a >= 0 and b > 0 and c >= 0 and d > 0
+  claim (result > 0) == (a * d > c * b) and (result < 0) == (a * d < c * b)
+  claim never panics
 
   if a <= Int.max_value() and c <= Int.max_value() { return a * d - c * b }
 
   // Here a * d might not fit, so the whole parts are compared first, and then the remainders.
   wholes = a / b - c / d
+  proof wholes_decide(a, b, c, d)
+  proof wholes_decide(c, d, a, b)
   if wholes != 0 { wholes } else { (a % b) * d - (c % d) * b }
+}
+
+pub spec fn Split.gain(self) -> Int { @yes.likelihood * @no.likelihood }
+
+// Whether gain / cost is more than other_gain / other_cost, where whatever is free comes first.
+pub spec fn is_better_value(gain: Int, cost: Int, other_gain: Int, other_cost: Int) -> Bool {
+  if other_cost == 0 { return cost == 0 and gain > other_gain }
+  cost == 0 or gain * other_cost > other_gain * cost
 }

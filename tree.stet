@@ -41,6 +41,7 @@ pub type Tree {
 }
   claim @ends.size == @nodes.size and are_nested(@ends)
   claim is_index_of(@positions, @nodes)
+  claim every node in @nodes { node.likelihood >= 0 and (node.cost else 0) >= 0 }
 
 // The nodes may come in any order. Siblings keep the order that they're given in.
 pub fn Tree.new(given: [Node]) -> Tree fails TreeError {
@@ -84,6 +85,10 @@ pub fn Tree.is_under(self, name: Str, branch: Str) -> Bool {
 internal fn Tree.covers(self, branch: Int, node: Int) -> Bool { branch <= node < @ends[branch] }
 
 fn check_numbers(nodes: [Node]) {
+  claim if succeeds {
+    every node in nodes { node.likelihood >= 0 and (node.cost else 0) >= 0 }
+  }
+
   var total = 0
   for node in nodes {
     if node.likelihood < 0 { fail TreeError.negative_likelihood(node.name) }

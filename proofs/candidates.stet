@@ -1,0 +1,36 @@
+// Lemmas for choosing the best question.
+part of candidates
+
+proof fn rises_by_at_least_one(numbers: [Int]) {
+  require every i in 0..numbers.size {
+    every j in 0..i { numbers[j] < numbers[i] }
+  }
+
+  claim every i in 0..numbers.size {
+    every j in 0..=i { numbers[i] - numbers[j] >= i - j }
+  }
+}
+
+proof fn measure_run(tree: Tree, candidates: [Int], start: Int, end: Int) {
+  require is_run(tree, candidates, start, end)
+
+  spec yes = on_side(tree, candidates, candidates[start], true)
+  spec no = on_side(tree, candidates, candidates[start], false)
+  claim yes.size == end - start and no.size == candidates.size - yes.size
+  claim likelihood_of(tree, yes)
+    == likelihood_of(tree, candidates[..end]) - likelihood_of(tree, candidates[..start])
+  claim likelihood_of(tree, no) == likelihood_of(tree, candidates) - likelihood_of(tree, yes)
+
+  prove candidates == candidates[..start] + candidates[start..end] + candidates[end..]
+  prove yes == candidates[start..end]
+  prove no == candidates[..start] + candidates[end..]
+}
+
+proof fn passes_the_lead(tree: Tree, candidates: [Int], leader: Split, next: Split) {
+  require not is_better_value(leader.gain(), leader.cost, next.gain(), next.cost)
+  claim every branch in 0..tree.nodes.size {
+    if outdoes(tree, candidates, branch, next) { outdoes(tree, candidates, branch, leader) }
+  } by {
+    stays_beaten(gain_of(tree, candidates, branch), tree.nodes[branch].cost else 0, leader, next)
+  }
+}
