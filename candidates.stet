@@ -6,7 +6,7 @@
 // it.
 part proofs/candidates
 
-import ./split { Side, Split, is_better_value, stays_beaten }
+import ./split { Side, Split, is_better_value }
 import ./tree { Tree }
 
 pub data Choice { branch: Int, split: Split }

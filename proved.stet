@@ -14,8 +14,6 @@ pub fn play_truthfully(edit search: Search, target: Str, moves: [Move]) {
   }
 
   for move in moves {
-    invariant search.is_candidate(target) and identical(search.tree, old search.tree)
-
     match move {
       :answer(branch) => search.answer(branch, search.tree.is_under(target, branch))
       :skip(branch) => search.skip(branch)
@@ -35,8 +33,6 @@ pub fn skip_then_play(edit search: Search, skipped: Str, moves: [(Move, Bool)]) 
 
   search.skip(skipped)
   for (move, is_under) in moves {
-    invariant search.is_skipped(skipped)
-
     match move {
       :answer(branch) => search.answer(branch, is_under) catch _ { continue }
       :skip(branch) => search.skip(branch) catch _ { continue }

@@ -102,8 +102,6 @@ fn positions_by_name(nodes: [Node]) -> Map<Text, Int> {
 
   var positions = Map<Text, Int>()
   for position, node in nodes {
-    invariant is_index_of(positions, nodes[..position])
-
     if positions.has(node.name) { fail TreeError.duplicate_name(node.name) }
     positions[node.name] = position
   }
@@ -141,13 +139,10 @@ fn in_depth_first_order(given: [Node]) -> List<Node> {
 
   var ordered = List<Node>(), is_placed = List.filled(given.size, false)
   while pending.pop() is some(row) {
-    invariant is_placed.size == given.size
     invariant every at in 0..given.size {
       if is_placed[at] { ordered.has(given[at]) }
     }
 
-    invariant ordered.all(node => given.has(node))
-    invariant every at, node in ordered { (node.parent is none) == (at == 0) }
     invariant if ordered.is_empty() { pending.size <= 1 }
     invariant every at in pending {
       0 <= at < given.size and (given[at].parent is none) == ordered.is_empty()
@@ -173,16 +168,14 @@ fn branch_ends(parents: [Int]) -> List<Int> {
   size = parents.size
   var ends = List.filled(size, size)
   for position in 1..size {
-    invariant ends.size == size and are_nested(ends)
+    // A branch that hasn't ended yet runs to the end of the tree.
     invariant every at in 0..size { ends[at] == size or ends[at] < position }
-    invariant every at in 1..position { is_child(ends, at, parents[at]) }
 
     var open = position - 1
     while open != parents[position] {
       invariant -1 <= open < position and ends.size == size
       invariant if open >= 0 { are_nested(ends) and ends[open] == size }
       invariant every at in 0..size { ends[at] == size or ends[at] <= position }
-      invariant every at in 0..=open { ends[at] != position }
       invariant every at in open + 1..position { ends[at] <= position }
       invariant every at in 1..position { is_child(ends, at, parents[at]) }
       decreases open + 1

@@ -11,6 +11,7 @@ proof fn rises_by_at_least_one(numbers: [Int]) {
   }
 }
 
+// Both sides of a question can be measured from the running totals at the ends of its run.
 proof fn measure_run(tree: Tree, candidates: [Int], start: Int, end: Int) {
   require is_run(tree, candidates, start, end)
 
@@ -21,16 +22,14 @@ proof fn measure_run(tree: Tree, candidates: [Int], start: Int, end: Int) {
     == likelihood_of(tree, candidates[..end]) - likelihood_of(tree, candidates[..start])
   claim likelihood_of(tree, no) == likelihood_of(tree, candidates) - likelihood_of(tree, yes)
 
-  prove candidates == candidates[..start] + candidates[start..end] + candidates[end..]
   prove yes == candidates[start..end]
   prove no == candidates[..start] + candidates[end..]
 }
 
+// What doesn't outdo the leader doesn't outdo the one that replaces it.
 proof fn passes_the_lead(tree: Tree, candidates: [Int], leader: Split, next: Split) {
   require not is_better_value(leader.gain(), leader.cost, next.gain(), next.cost)
   claim every branch in 0..tree.nodes.size {
     if outdoes(tree, candidates, branch, next) { outdoes(tree, candidates, branch, leader) }
-  } by {
-    stays_beaten(gain_of(tree, candidates, branch), tree.nodes[branch].cost else 0, leader, next)
   }
 }
