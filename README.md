@@ -1,2 +1,78 @@
 # locate
-A Stet package that chooses which branch to ask about next, in order to find one unknown node in a tree.
+A Stet package that finds one unknown node in a tree, such as a fault in a machine or the place to file an item, when all you can ask is "is it at or under this node?". You give each node a likelihood and the cost of asking about it. The package proposes a question, prunes the candidates by your answer, and can write out the whole plan with its expected cost.
+
+Add it to your project with `stet add PATH/TO/THIS/FOLDER vendor/locate`.
+
+```stet
+import vendor/locate { Node, Search, Tree }
+
+fn main() {
+  tree = Tree.new([
+    Node { name: "lamp", likelihood: 0, cost: none },
+    Node { name: "supply", parent: "lamp", likelihood: 1, cost: 2 },
+    Node { name: "fuse", parent: "supply", likelihood: 3, cost: 4 },
+    Node { name: "cord", parent: "supply", likelihood: 1, cost: none },  // It can't be tested.
+    Node { name: "bulb", parent: "lamp", likelihood: 5, cost: 3 },
+  ])
+
+  var search = Search.new(tree)
+  Console.print(search.plan().text())
+  loop {
+    match search.next() {
+      // A real program would ask someone. This one pretends that the cord is at fault.
+      :ask(question) => search.answer(question.branch, tree.is_under("cord", question.branch))
+      :found(name) => return Console.print("Found: {name}")
+      :undecided(names) => return Console.print("One of: {names.join(", ")}")
+    }
+  }
+}
+```
+```text
+1. Is it at or under "supply"? (cost 2)
+   yes: go to 2
+   no: go to 3
+2. Is it at or under "fuse"? (cost 4)
+   yes: it's "fuse"
+   no: it's one of "supply", "cord"
+3. Is it at or under "bulb"? (cost 3)
+   yes: it's "bulb"
+   no: it's "lamp"
+Expected cost: 5.50
+One of: supply, cord
+```
+
+demo/main.stet asks you about a car that won't start. Build it with `stet build demo/main.stet -o tmp/demo`, and run `tmp/demo`.
+
+## Using it
+- **Likelihoods and costs** are whole numbers from 0 up, in any unit, so write a probability of 0.035 as 35 in a thousand. The likelihoods have to add up to no more than the largest Int.
+- **A likelihood is for the node itself,** and not for those under it. Any node can be the target, even one with children or a likelihood of 0.
+- **A cost of `none`** means that the node can't be asked about. The nodes under it still can.
+
+| Call | What it does |
+|-|-|
+| `Tree.new(nodes)` | Fails with a `TreeError` unless the nodes form one tree, with distinct names and numbers in range. |
+| `tree.is_under(name, branch)` | Says whether a node is the branch or is under it. It's false for an unknown name. |
+| `Search.new(tree)` | Starts with every node as a candidate. To undo a step, keep a copy of the search. |
+| `search.next()` | Returns `:ask(question)`, `:found(name)` or `:undecided(names)`. A question has its `branch` and `cost`, and the `count` and `likelihood` of the candidates on its `yes` and `no` sides. |
+| `search.answer(branch, is_under)` | Prunes the candidates. It fails, and changes nothing, if the name is unknown or no candidate would be left. |
+| `search.skip(branch)` | Never proposes that question again. It fails if the name is unknown. |
+| `search.candidates()` | Returns the names that are left. |
+| `search.plan()` | Returns every question from here on, as `start`, `steps` and `expected_cost`. Its `text()` writes them out. |
+
+The question that's proposed has the highest `yes × no / cost`, where `yes` and `no` are the likelihoods on its two sides. That's the one expected to rule out the most likelihood for its cost. Free questions come first. It looks only one question ahead, so a plan isn't always the cheapest possible.
+
+Each question takes about one pass over the candidates. A chain or a bushy tree of a million nodes is planned in about 2 seconds. If one node has very many children, they can only be ruled out one by one, and the time grows with their square: 10,000 take about a second.
+
+## What's proved
+These hold for every call that returns.
+- A tree holds the nodes that were given, and "under" follows their parents.
+- An answer keeps exactly the candidates that agree with it. So with truthful answers the target is never eliminated, and no truthful answer about a node in the tree is refused.
+- Every question that `next` proposes has candidates on both sides, can be tested, and has never been skipped.
+- Its cost, counts and likelihoods are the true ones, and no allowed question with candidates on both sides is better value.
+- `next` stops asking only when no allowed question separates the candidates, and then it returns all of them.
+
+## What's only tested
+- That every valid tree is accepted, and that a bad one gets the right error.
+- How ties are broken, and the order of the candidates. Searches are compared with a slow, plain model on generated trees.
+- Plans: that they ask what a live search would, and their text and expected cost, which is a float.
+- That calls finish and don't panic. Indexes and sums that aren't proved safe are checked at run time.
