@@ -1,4 +1,5 @@
 // A slow, plain reading of the spec, which calls none of the package's code.
+import big
 import locate { Next, Node, Question, Side }
 
 pub fn is_under(nodes: [Node], name: Str, branch: Str) -> Bool {
@@ -39,11 +40,21 @@ fn Model.side(self, branch: Str, answer: Bool) -> Side {
   Side { count: kept.size, likelihood: kept.sum(node => node.likelihood) }
 }
 
-// Every cost in a sample tree divides 12, so these scores are exact.
-fn score(question: Question) -> (Bool, Int, Int) {
-  scale = if question.cost == 0 { 1 } else { 12 / question.cost }
-  by_likelihood = question.yes.likelihood * question.no.likelihood * scale
-  (question.cost == 0, by_likelihood, question.yes.count * question.no.count * scale)
+pub fn exact(number: Int) -> big.Integer { big.Integer.from_int(number) }
+
+// The fractions are compared by multiplying them out, in numbers that can't overflow.
+fn is_better(a: Question, b: Question) -> Bool {
+  if (a.cost == 0) != (b.cost == 0) { return a.cost == 0 }
+  (a_cost, b_cost) = if a.cost == 0 { (1, 1) } else { (Int(a.cost), Int(b.cost)) }
+  order = exact(a.yes.likelihood)
+    .mul_int(a.no.likelihood)
+    .mul_int(b_cost)
+    .compare(exact(b.yes.likelihood).mul_int(b.no.likelihood).mul_int(a_cost))
+  if order != 0 { return order > 0 }
+  exact(a.yes.count * a.no.count)
+      .mul_int(b_cost)
+      .compare(exact(b.yes.count * b.no.count).mul_int(a_cost))
+    > 0
 }
 
 // This tries every node in the tree, whether or not it's a candidate.
@@ -60,7 +71,7 @@ pub fn Model.next(self) -> Next {
     }
 
     if question.yes.count == 0 or question.no.count == 0 { continue }
-    if best is some(leader) and score(leader) >= score(question) { continue }
+    if best is some(leader) and not is_better(question, leader) { continue }
     best = question
   }
 

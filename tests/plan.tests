@@ -1,6 +1,7 @@
-import locate { Node, Plan, Search, Step }
-import ./model
-import ./samples { Sketch, lamp, node, start }
+import big
+import locate { Lead, Node, Plan, Search, Step }
+import ./model { Model, exact }
+import ./samples { LargeSketch, Scale, Sketch, lamp, node, start }
 
 test "a plan has every question, and its expected cost" {
   plan = start(lamp()).plan()
@@ -106,4 +107,73 @@ test "a plan does what a live search does, at the cost that it says" (
 
   expect (plan.expected_cost - F64(spent) / F64(total)).abs() < 1e-9
   expect plan.steps.size < targets.size
+}
+
+// Compares all that follows a lead with the model, and notes the numbers of the steps that it
+// meets. Returns the sum of each question's cost times the weight of the candidates that it's asked
+// of.
+fn walk(plan: Plan, lead: Lead, plain: Model, by_count: Bool, edit met: List<Int>) -> big.Integer {
+  match plain.next() {
+    :found(name) => expect lead == :found(name)
+    :undecided(names) => expect lead == :undecided(names)
+    :ask(question) => {
+      :step(number) = lead else panic("the plan ends too soon")
+      met.push(number)
+      step = plan.steps[number]
+      expect step.branch == question.branch and step.cost == question.cost
+
+      weight = plain.candidates.sum(each => if by_count { 1 } else { each.likelihood })
+      var spent = exact(weight).mul_int(question.cost)
+      for answer in [true, false] {
+        var after = copy plain
+        expect after.answer(question.branch, answer)
+        next = if answer { step.if_yes } else { step.if_no }
+        spent = spent.add(walk(plan, next, after, by_count, edit met))
+      }
+
+      return spent
+    }
+  }
+
+  exact(0)
+}
+
+test "a plan with large numbers agrees with the model, and has no spare steps" (
+  sketch: LargeSketch,
+  skip: u8?,
+  answer: (u8, Bool)?,
+) {
+  nodes = sketch.nodes()
+  var search = start(nodes), plain = Model.new(nodes)
+  if skip is some(pick) {
+    branch = nodes[Int(pick) % nodes.size].name
+    search.skip(branch)
+    plain.skipped.push(branch)
+  }
+
+  if answer is some((pick, is_under)) {
+    branch = nodes[Int(pick) % nodes.size].name
+    if plain.answer(branch, is_under) { search.answer(branch, is_under) }
+  }
+
+  plan = search.plan()
+  total = plain.candidates.sum(each => each.likelihood)
+  var met = List<Int>()
+  spent = walk(plan, plan.start, plain, total == 0, edit met).to_float() else panic("too large")
+  expect met.sorted() == List.filled_by(plan.steps.size, number => number)
+
+  average = spent / F64(if total == 0 { plain.candidates.size } else { total })
+  expect (plan.expected_cost - average).abs() <= average * 1e-13
+}
+
+test "the units of likelihood and cost don't change what a plan asks" (
+  sketch: Sketch,
+  scale: Scale,
+) {
+  nodes = sketch.nodes()
+  small = start(nodes).plan()
+  large = start(scale.apply(nodes)).plan()
+  expect large.start == small.start
+  expect large.steps.map(step => Step { ..step, cost: 0 })
+    == small.steps.map(step => Step { ..step, cost: 0 })
 }

@@ -1,5 +1,5 @@
 // Trees for the tests to use.
-import locate { Node, Search, Tree }
+import locate { Amount, Node, Search, Tree }
 import random
 
 pub fn node(name: Str, parent: Str?, likelihood: Int = 1, cost: Int? = 1) -> Node {
@@ -34,5 +34,57 @@ pub fn Sketch.nodes(self) -> List<Node> {
 
   var rng = random.new(@seed)
   rng.shuffle(edit nodes)
+  nodes
+}
+
+// Sizes at which arithmetic tends to go wrong. A product of two numbers near 3 billion just fits in
+// an Int, and a float can't tell apart the numbers just over 2^53.
+pub type Unit = one | near_root_of_largest | near_float_limit | largest | other(Amount)
+
+fn Unit.at_most(self, limit: Int) -> Int {
+  wanted = match self {
+    :one => 1
+    :near_root_of_largest => 1 << 30
+    :near_float_limit => 1 << 53
+    :largest => limit
+    :other(amount) => max(amount, 1)
+  }
+
+  min(wanted, limit)
+}
+
+// Multiplies a sketch's numbers, which keeps all of its ties.
+pub data Scale { likelihood: Unit, cost: Unit }
+
+pub fn Scale.apply(self, nodes: [Node]) -> List<Node> {
+  total = nodes.sum(each => each.likelihood)
+  likelihood_unit = @likelihood.at_most(Int.max_value() / max(total, 1))
+  cost_unit = @cost.at_most(Int.max_value() / 4)
+  nodes.map(each => Node {
+    ..each,
+    likelihood: each.likelihood * likelihood_unit,
+    cost: each.cost.map(cost => cost * cost_unit),
+  })
+}
+
+// Taking 1 off a number turns a tie into the narrowest of wins. Replacing one mixes the sizes.
+pub type Tweak = less_likely | cheaper | likelihood(Amount) | cost(Amount)
+
+// Any valid tree, with numbers up to the largest, and many ties and near ties between them.
+pub data LargeSketch { sketch: Sketch, scale: Scale, tweaks: List<(u8, Tweak)> }
+
+pub fn LargeSketch.nodes(self) -> List<Node> {
+  var nodes = @scale.apply(@sketch.nodes())
+  for (pick, tweak) in @tweaks {
+    room = Int.max_value() - nodes.sum(each => each.likelihood)
+    edit picked = nodes[Int(pick) % nodes.size]
+    match tweak {
+      :less_likely => picked.likelihood = max(picked.likelihood - 1, 0)
+      :cheaper => picked.cost = picked.cost.map(cost => max(cost - 1, 0))
+      :likelihood(amount) => picked.likelihood = min(amount, picked.likelihood + room)
+      :cost(amount) => picked.cost = amount
+    }
+  }
+
   nodes
 }

@@ -1,6 +1,6 @@
 import locate { Node, Question, Search, Side }
 import ./model { Model }
-import ./samples { Sketch, lamp, node, start }
+import ./samples { LargeSketch, Sketch, lamp, node, start }
 
 fn proposed(search: Search) -> Text? {
   if search.next() is :ask(question) { question.branch } else { none }
@@ -83,8 +83,7 @@ fn subject(search: Search, nodes: [Node], pick: u8?) -> Text? {
   if pick is some(number) { nodes[Int(number) % nodes.size].name } else { proposed(search) }
 }
 
-test "a search agrees with the plain model" (sketch: Sketch, moves: List<Move>) {
-  nodes = sketch.nodes()
+fn compare_with_model(nodes: [Node], moves: [Move]) {
   var search = start(nodes), plain = Model.new(nodes)
   expect search.next() == plain.next()
   for move in moves {
@@ -106,4 +105,37 @@ test "a search agrees with the plain model" (sketch: Sketch, moves: List<Move>) 
 
     expect search.candidates() == plain.names() and search.next() == plain.next()
   }
+}
+
+test "a search agrees with the plain model" (sketch: Sketch, moves: List<Move>) {
+  compare_with_model(sketch.nodes(), moves)
+}
+
+test "a search with large numbers agrees with the model" (sketch: LargeSketch, moves: List<Move>) {
+  compare_with_model(sketch.nodes(), moves)
+}
+
+test "a difference of one between the largest numbers decides the question" {
+  third = Int.max_value() / 3
+  most = Int.max_value()
+  root = node("root", none, third)
+  a = node("a", "root", third, most)
+  expect proposed(start([root, a, node("b", "root", third, most)])) == "a"
+  expect proposed(start([root, a, node("b", "root", third + 1, most)])) == "b"
+  expect proposed(start([root, a, node("b", "root", third, most - 1)])) == "b"
+}
+
+test "an exact tie between different large numbers goes by the counts, and then by tree order" {
+  // Both are worth the same, since 1 * 9 / 9 == 5 * 5 / 25.
+  unit = each(1, 1 << 30, 1 << 53, Int.max_value() / 25)
+  root = node("root", none, 4 * unit)
+  a = node("a", "root", unit, 9 * unit)
+  b = node("b", "root", 5 * unit, 25 * unit)
+  expect proposed(start([root, b, a])) == "a"
+
+  // These are worth the same too, and with equal costs and counts, the first one wins.
+  c = node("c", "root", 3 * unit, 7 * unit)
+  d = node("d", "root", 7 * unit, 7 * unit)
+  bare = node("root", none, 0)
+  expect proposed(start([bare, c, d])) == "c" and proposed(start([bare, d, c])) == "d"
 }
