@@ -1,6 +1,6 @@
 // A slow, plain reading of the spec, which calls none of the package's code.
 import big
-import locate { Next, Node, Question, Side }
+import locate { Next, Node, Question, Side, TreeError }
 
 pub fn is_under(nodes: [Node], name: Str, branch: Str) -> Bool {
   if name == branch { return true }
@@ -77,4 +77,38 @@ pub fn Model.next(self) -> Next {
 
   if best is some(question) { return :ask(question) }
   if @candidates.size == 1 { :found(@candidates[0].name) } else { :undecided(@names()) }
+}
+
+// Whether some way up from a node is longer than the list, and so has to repeat itself.
+fn goes_round(nodes: [Node], from: Node) -> Bool {
+  var reached: List<Node> = [from]
+  for _ in nodes {
+    reached = nodes.filter(node => reached.any(child => child.parent == node.name))
+  }
+
+  not reached.is_empty()
+}
+
+// Returns every error that's true of a list of nodes.
+pub fn faults(nodes: [Node]) -> List<TreeError> {
+  var found = List<TreeError>(), total = exact(0)
+  if nodes.is_empty() { found.push(:empty) }
+  for row, node in nodes {
+    name = node.name
+    earlier = nodes[..row]
+    if earlier.any(other => other.name == name) { found.push(:duplicate_name(name)) }
+    if node.parent is some(parent) {
+      if not nodes.any(other => other.name == parent) { found.push(:unknown_parent(name)) }
+    } else if earlier.any(other => other.parent is none) {
+      found.push(:second_root(name))
+    }
+
+    if goes_round(nodes, node) { found.push(:cycle(name)) }
+    if node.likelihood < 0 { found.push(:negative_likelihood(name)) }
+    if node.cost is some(cost) and cost < 0 { found.push(:negative_cost(name)) }
+    total = total.add(exact(max(node.likelihood, 0)))
+  }
+
+  if total.to_int() is none { found.push(:likelihoods_too_large) }
+  found
 }

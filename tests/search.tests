@@ -1,4 +1,4 @@
-import locate { Node, Question, Search, Side }
+import locate { Node, Question, Search, SearchError, Side }
 import ./model { Model }
 import ./samples { LargeSketch, Sketch, lamp, node, start }
 
@@ -63,6 +63,13 @@ test "a skipped question isn't asked again, even when it's the only one that wou
 test "only a node in the tree can be skipped" {
   var search = start(lamp())
   expect search.skip("shade") fails :unknown_branch("shade")
+}
+
+fn message(error: SearchError) -> Text { "{error}" }
+
+test message {
+  :unknown_branch("shade") => `"shade" isn't in the tree`
+  :contradiction("bulb")   => `that answer about "bulb" would leave no candidates`
 }
 
 test "truthful answers never lose the target" (sketch: Sketch, pick: u8) {

@@ -1,6 +1,6 @@
-import locate { Tree, TreeError }
+import locate { Node, Search, Tree, TreeError }
 import ./model
-import ./samples { Sketch, node }
+import ./samples { LargeSketch, Sketch, node }
 
 test "a node is under itself and its ancestors, and nothing else" (sketch: Sketch) {
   nodes = sketch.nodes()
@@ -37,4 +37,84 @@ test "numbers are checked as they come in" {
   expect Tree.new([root, node("a", "root", 1)]) fails :likelihoods_too_large
 }
 
-expect "{TreeError.unknown_parent("fuse")}" == "the parent of \"fuse\" isn't in the tree"
+// A list is accepted only if it has no fault, and is refused only for one that it has.
+fn compare_with_model(nodes: [Node]) {
+  faults = model.faults(nodes)
+  tree = Tree.new(nodes) catch error {
+    expect faults.has(error)
+    return
+  }
+
+  expect faults == []
+  expect Search.new(tree).candidates() == model.Model.new(nodes).names()
+}
+
+test "every way of naming up to three nodes and their parents is judged rightly" {
+  names: List<Text> = ["a", "b", "c"]
+  parents: List<Text?> = [none, "a", "b", "c", "missing"]
+  choices = names.flat_map(name => parents.map(parent => node(name, parent)))
+  for a in choices {
+    compare_with_model([a])
+    for b in choices {
+      compare_with_model([a, b])
+      for c in choices { compare_with_model([a, b, c]) }
+    }
+  }
+}
+
+// A number picks another node. Some damage leaves a valid tree, such as moving a leaf.
+type Damage =
+  | drop
+  | repeat
+  | rename_as(u8)
+  | move_under(u8)
+  | orphan(Text?)
+  | likelihood(Int)
+  | cost(Int)
+
+type Damages = List<(u8, Damage)> where it.size <= 3
+
+test "a damaged tree is refused for a fault that it has" (sketch: LargeSketch, damages: Damages) {
+  var nodes = sketch.nodes()
+  for (pick, damage) in damages {
+    if nodes.is_empty() { break }
+    row = Int(pick) % nodes.size
+    match damage {
+      :drop => nodes.remove(row)
+      :repeat => nodes.push(nodes[row])
+      :rename_as(other) => nodes[row].name = nodes[Int(other) % nodes.size].name
+      :move_under(other) => nodes[row].parent = nodes[Int(other) % nodes.size].name
+      :orphan(parent) => nodes[row].parent = parent
+      :likelihood(likelihood) => nodes[row].likelihood = likelihood
+      :cost(cost) => nodes[row].cost = cost
+    }
+
+    compare_with_model(nodes)
+  }
+}
+
+test "any list at all is judged rightly" (nodes: List<Node>) { compare_with_model(nodes) }
+
+test "a node that hangs from a circle is refused too" {
+  nodes = [node("root", none), node("leaf", "a"), node("a", "b"), node("b", "a")]
+  expect Tree.new(nodes) fails :cycle("leaf")
+}
+
+test "names are compared byte for byte, and may be empty" {
+  nodes = [node("", none), node("a", ""), node("A", "a"), node("a ", ""), node("\u{e9}", "A")]
+  expect Search.new(Tree.new(nodes)).candidates() == ["", "a", "A", "\u{e9}", "a "]
+  expect Tree.new(nodes + [node("x", "e\u{301}")]) fails :unknown_parent("x")
+}
+
+fn message(error: TreeError) -> Text { "{error}" }
+
+test message {
+  :empty                       => "the tree has no nodes"
+  :duplicate_name("fuse")      => `two nodes are named "fuse"`
+  :unknown_parent("fuse")      => `the parent of "fuse" isn't in the tree`
+  :second_root("fuse")         => `"fuse" has no parent, but the tree already has a root`
+  :cycle("fuse")               => `the parents above "fuse" go round in a circle`
+  :negative_likelihood("fuse") => `the likelihood of "fuse" is negative`
+  :negative_cost("fuse")       => `the cost of asking about "fuse" is negative`
+  :likelihoods_too_large       => "the likelihoods add up to more than 9223372036854775807"
+}
