@@ -1,4 +1,7 @@
 // Checks the user's nodes, and lays them out so that each branch is a run of positions.
+part proofs/tree
+
+import ./layout { are_nested, are_parent_rows, branch_ends, depth_first }
 
 // Likelihoods and costs are whole numbers in any unit, so that questions are compared exactly.
 pub data Node {
@@ -42,9 +45,12 @@ pub type Tree {
   claim @ends.size == @nodes.size and are_nested(@ends)
   claim is_index_of(@positions, @nodes)
   claim every node in @nodes { node.likelihood >= 0 and (node.cost else 0) >= 0 }
+  claim total_likelihood(@nodes) <= Int.max_value()
 
 // The nodes may come in any order. Siblings keep the order that they're given in.
 pub fn Tree.new(given: [Node]) -> Tree fails TreeError {
+  claim terminates
+  claim never panics
   claim if succeeds { given.all(node => result.nodes.has(node)) }
   claim if succeeds { result.nodes.all(node => given.has(node)) }
 
@@ -69,10 +75,13 @@ pub fn Tree.new(given: [Node]) -> Tree fails TreeError {
   }
 
   check_numbers(given)
-  nodes = in_depth_first_order(given)
-  positions = positions_by_name(nodes)
-  parents = nodes.map(node => if node.parent is some(parent) { positions[parent] } else { -1 })
-  Tree { nodes, ends: branch_ends(parents), positions }
+  if given.is_empty() { fail TreeError.empty }
+  order = depth_first(parent_rows(given))
+  if order.positions.find(-1) is some(row) { fail TreeError.cycle(given[row].name) }
+
+  nodes = order.rows.map(row => given[row])
+  proof keeps_the_total(given, nodes, order.rows)
+  Tree { nodes, ends: branch_ends(order.parents), positions: positions_by_name(nodes) }
 }
 
 // The truthful answer to a question about `branch`, if the target is `name`. A node is under
@@ -82,15 +91,23 @@ pub fn Tree.is_under(self, name: Str, branch: Str) -> Bool {
 }
 
 // Whether the node at one position is in the branch at another.
-internal fn Tree.covers(self, branch: Int, node: Int) -> Bool { branch <= node < @ends[branch] }
+internal fn Tree.covers(self, branch: Int, node: Int) -> Bool {
+  require 0 <= branch < @ends.size
+
+  branch <= node < @ends[branch]
+}
 
 fn check_numbers(nodes: [Node]) {
   claim if succeeds {
     every node in nodes { node.likelihood >= 0 and (node.cost else 0) >= 0 }
   }
 
+  claim if succeeds { total_likelihood(nodes) <= Int.max_value() }
+
   var total = 0
-  for node in nodes {
+  for row, node in nodes {
+    invariant total == total_likelihood(nodes[..row])
+
     if node.likelihood < 0 { fail TreeError.negative_likelihood(node.name) }
     if node.cost is some(cost) and cost < 0 { fail TreeError.negative_cost(node.name) }
     total = total.checked_add(node.likelihood) else fail TreeError.likelihoods_too_large
@@ -109,107 +126,43 @@ fn positions_by_name(nodes: [Node]) -> Map<Text, Int> {
   positions
 }
 
-// This uses a list and not recursion, since a tree may be as deep as it is large.
-fn in_depth_first_order(given: [Node]) -> List<Node> {
-  claim if succeeds {
-    given.all(node => result.has(node)) and result.all(node => given.has(node))
-  }
-
-  claim if succeeds {
-    result.size > 0 and every at, node in result { (node.parent is none) == (at == 0) }
-  }
-
-  if given.is_empty() { fail TreeError.empty }
+// Returns the row of each node's parent, or -1 for the root.
+fn parent_rows(given: [Node]) -> List<Int> {
+  claim if succeeds { result.size == given.size and are_parent_rows(result) }
+  claim if succeeds { are_parents_of(result, given) }
 
   rows = positions_by_name(given)
-  var children = List.filled(given.size, List<Int>()), pending = List<Int>()
+  var above = List<Int>(), has_root = false
   for row, node in given {
-    invariant children.size == given.size and all_have_parents(children, given)
-    invariant pending.size <= 1
-      and every root in pending { 0 <= root < given.size and given[root].parent is none }
+    invariant above.size == row and are_parents_of(above, given)
+    invariant has_root == above.has(-1)
+    invariant every at in 0..row {
+      every earlier in 0..at { above[at] != -1 or above[earlier] != -1 }
+    }
 
     if node.parent is some(parent) {
-      parent_row = rows.get(parent) else fail TreeError.unknown_parent(node.name)
-      children[parent_row].push(row)
+      above.push(rows.get(parent) else fail TreeError.unknown_parent(node.name))
     } else {
-      if not pending.is_empty() { fail TreeError.second_root(node.name) }
-      pending.push(row)
+      if has_root { fail TreeError.second_root(node.name) }
+      has_root = true
+      above.push(-1)
     }
   }
 
-  var ordered = List<Node>(), is_placed = List.filled(given.size, false)
-  while pending.pop() is some(row) {
-    invariant every at in 0..given.size {
-      if is_placed[at] { ordered.has(given[at]) }
-    }
-
-    invariant if ordered.is_empty() { pending.size <= 1 }
-    invariant every at in pending {
-      0 <= at < given.size and (given[at].parent is none) == ordered.is_empty()
-    }
-
-    ordered.push(given[row])
-    is_placed[row] = true
-    for child in reverse children[row] { pending.push(child) }
-  }
-
-  if is_placed.find(false) is some(row) { fail TreeError.cycle(given[row].name) }
-  ordered
+  above
 }
 
-// Each node ends the branches that hold the node before it, up to but not including its parent's.
-// The root's parent is given as -1.
-fn branch_ends(parents: [Int]) -> List<Int> {
-  proved require parents.size > 0 and parents[0] == -1
-  proved require every at in 1..parents.size { parents[at] >= 0 }
-  claim result.size == parents.size and are_nested(result)
-  claim every at in 1..parents.size { is_child(result, at, parents[at]) }
+// The claims above are written in these terms.
 
-  size = parents.size
-  var ends = List.filled(size, size)
-  for position in 1..size {
-    // A branch that hasn't ended yet runs to the end of the tree.
-    invariant every at in 0..size { ends[at] == size or ends[at] < position }
+pub spec fn total_likelihood(nodes: [Node]) -> Int { nodes.sum(node => node.likelihood) }
 
-    var open = position - 1
-    while open != parents[position] {
-      invariant -1 <= open < position and ends.size == size
-      invariant if open >= 0 { are_nested(ends) and ends[open] == size }
-      invariant every at in 0..size { ends[at] == size or ends[at] <= position }
-      invariant every at in open + 1..position { ends[at] <= position }
-      invariant every at in 1..position { is_child(ends, at, parents[at]) }
-      decreases open + 1
-
-      ends[open] = position
-      open = parents[open]
+spec fn are_parents_of(above: [Int], given: [Node]) -> Bool {
+  above.size <= given.size and every row, parent in above {
+    if parent == -1 {
+      given[row].parent is none
+    } else {
+      0 <= parent < given.size and given[row].parent == given[parent].name
     }
-  }
-
-  ends
-}
-
-// The first branch holds every node, and a branch that starts inside another ends inside it.
-spec fn are_nested(ends: [Int]) -> Bool {
-  ends.size > 0
-    and ends[0] == ends.size
-    and (every at in 0..ends.size { at < ends[at] <= ends.size })
-    and every outer in 0..ends.size {
-      every inner in outer..ends.size {
-        if inner < ends[outer] { ends[inner] <= ends[outer] }
-      }
-    }
-}
-
-// A node comes after its parent, and is in just its own branch and those that its parent is in.
-spec fn is_child(ends: [Int], node: Int, parent: Int) -> Bool {
-  0 <= parent < node and every branch in 0..ends.size {
-    (branch <= node < ends[branch]) == (branch == node or branch <= parent < ends[branch])
-  }
-}
-
-spec fn all_have_parents(children: [List<Int>], given: [Node]) -> Bool {
-  every rows in children {
-    every row in rows { 0 <= row < given.size and given[row].parent is not none }
   }
 }
 
