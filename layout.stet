@@ -14,6 +14,7 @@ pub fn depth_first(above: [Int]) -> Layout {
   claim terminates
   claim never panics
   claim is_laid_out(above, result.rows, result.parents, result.positions)
+  claim result.rows.size <= above.size
   claim every row in 0..above.size {
     if is_reached(above, result.positions, row) { result.positions[row] >= 0 }
   }
@@ -34,6 +35,7 @@ pub fn depth_first(above: [Int]) -> Layout {
     pending.extend(children[row])
   }
 
+  proof pigeonhole_in_range(rows, row => row, 0, above.size)
   Layout { rows, parents, positions }
 }
 

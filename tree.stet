@@ -51,6 +51,13 @@ pub type Tree {
 pub fn Tree.new(given: [Node]) -> Tree fails TreeError {
   claim terminates
   claim never panics
+
+  // A list is accepted if it has no fault, and is otherwise refused for one that it has.
+  claim if fails error { has_fault(given, error) }
+  claim if succeeds {
+    every error: TreeError { not has_fault(given, error) }
+  }
+
   claim if succeeds { given.all(node => result.nodes.has(node)) }
   claim if succeeds { result.nodes.all(node => given.has(node)) }
 
@@ -76,12 +83,27 @@ pub fn Tree.new(given: [Node]) -> Tree fails TreeError {
 
   check_numbers(given)
   if given.is_empty() { fail TreeError.empty }
-  order = depth_first(parent_rows(given))
-  if order.positions.find(-1) is some(row) { fail TreeError.cycle(given[row].name) }
+  above = parent_rows(given)
+  order = depth_first(above)
+  if order.positions.find(-1) is some(row) {
+    proof never_reaches_root(given, above, order.positions, given.size)
+    fail TreeError.cycle(given[row].name)
+  }
 
+  proof has_no_fault(given, above, order.positions)
   nodes = order.rows.map(row => given[row])
   proof keeps_the_total(given, nodes, order.rows)
-  Tree { nodes, ends: branch_ends(order.parents), positions: positions_by_name(nodes) }
+  positions = positions_by_name(nodes)
+  prove every row, node in given { positions.get(node.name) == order.positions[row] }
+  prove every node in given {
+    if node.parent is some(parent) {
+      positions.get(parent) == order.parents[positions[node.name]] and positions[node.name] > 0
+    } else {
+      positions[node.name] == 0
+    }
+  }
+
+  Tree { nodes, ends: branch_ends(order.parents), positions }
 }
 
 // The truthful answer to a question about `branch`, if the target is `name`. A node is under
@@ -97,16 +119,19 @@ internal fn Tree.covers(self, branch: Int, node: Int) -> Bool {
   branch <= node < @ends[branch]
 }
 
-fn check_numbers(nodes: [Node]) {
+fn check_numbers(nodes: [Node]) fails TreeError {
+  claim if fails error { has_fault(nodes, error) }
   claim if succeeds {
     every node in nodes { node.likelihood >= 0 and (node.cost else 0) >= 0 }
   }
 
   claim if succeeds { total_likelihood(nodes) <= Int.max_value() }
+  claim if succeeds { not has_fault(nodes, :likelihoods_too_large) }
 
   var total = 0
   for row, node in nodes {
     invariant total == total_likelihood(nodes[..row])
+    invariant total == nodes[..row].sum(each => max(each.likelihood, 0))
 
     if node.likelihood < 0 { fail TreeError.negative_likelihood(node.name) }
     if node.cost is some(cost) and cost < 0 { fail TreeError.negative_cost(node.name) }
@@ -114,7 +139,8 @@ fn check_numbers(nodes: [Node]) {
   }
 }
 
-fn positions_by_name(nodes: [Node]) -> Map<Text, Int> {
+fn positions_by_name(nodes: [Node]) -> Map<Text, Int> fails TreeError {
+  claim if fails error { error is :duplicate_name(_) and has_fault(nodes, error) }
   claim if succeeds { is_index_of(result, nodes) }
 
   var positions = Map<Text, Int>()
@@ -127,7 +153,9 @@ fn positions_by_name(nodes: [Node]) -> Map<Text, Int> {
 }
 
 // Returns the row of each node's parent, or -1 for the root.
-fn parent_rows(given: [Node]) -> List<Int> {
+fn parent_rows(given: [Node]) -> List<Int> fails TreeError {
+  claim if fails error { has_fault(given, error) }
+  claim if succeeds { have_distinct_names(given) }
   claim if succeeds { result.size == given.size and are_parent_rows(result) }
   claim if succeeds { are_parents_of(result, given) }
 
@@ -153,6 +181,46 @@ fn parent_rows(given: [Node]) -> List<Int> {
 }
 
 // The claims above are written in these terms.
+
+// Whether an error is true of a list of nodes.
+pub spec fn has_fault(given: [Node], error: TreeError) -> Bool {
+  match error {
+    :empty => given.size == 0
+    :duplicate_name(name) => any row, node in given {
+      node.name == name and any earlier in 0..row { given[earlier].name == name }
+    }
+    :unknown_parent(name) => any node in given {
+      node.name == name
+        and node.parent is some(parent)
+        and every other in given { other.name != parent }
+    }
+    :second_root(name) => any row, node in given {
+      node.name == name
+        and node.parent is none
+        and any earlier in 0..row { given[earlier].parent is none }
+    }
+    :cycle(name) => any node in given { node.name == name and climbs(given, node, given.size) }
+    :negative_likelihood(name) => any node in given { node.name == name and node.likelihood < 0 }
+    :negative_cost(name) => any node in given { node.name == name and (node.cost else 0) < 0 }
+    :likelihoods_too_large => given.sum(node => max(node.likelihood, 0)) > Int.max_value()
+  }
+}
+
+// Whether one can go from a node to its parent this many times. To do that as many times as there
+// are nodes, one has to go round in a circle.
+spec fn climbs(given: [Node], node: Node, times: Int) -> Bool {
+  decreases times
+
+  times <= 0 or any parent in given {
+    node.parent == parent.name and climbs(given, parent, times - 1)
+  }
+}
+
+spec fn have_distinct_names(nodes: [Node]) -> Bool {
+  every row, node in nodes {
+    every earlier in 0..row { nodes[earlier].name != node.name }
+  }
+}
 
 pub spec fn total_likelihood(nodes: [Node]) -> Int { nodes.sum(node => node.likelihood) }
 
