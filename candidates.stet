@@ -7,7 +7,7 @@
 part proofs/candidates
 
 import ./split { Side, Split, is_better_value }
-import ./tree { Tree }
+import ./tree { Tree, some_weigh_less }
 
 pub data Choice { branch: Int, split: Split }
 
@@ -15,6 +15,8 @@ pub data Choice { branch: Int, split: Split }
 // returns the first.
 pub fn best_question(tree: Tree, skipped: Set<Int>, candidates: [Int]) -> Choice? {
   proved require are_connected(tree, candidates)
+  claim terminates
+  claim never panics
   claim if result is some(choice) { is_open(tree, skipped, candidates, choice.branch) }
   claim if result is some(choice) { is_measured(tree, candidates, choice) }
   claim if result is some(choice) {
@@ -82,6 +84,7 @@ pub fn pruned(tree: Tree, candidates: [Int], branch: Int, is_under: Bool) -> Lis
 
 // Item i of the result is the likelihood of the first i candidates.
 fn running_totals(tree: Tree, candidates: [Int]) -> List<Int> {
+  proved require are_connected(tree, candidates)
   claim result.size == candidates.size + 1
   claim every i in 0..=candidates.size { result[i] == likelihood_of(tree, candidates[..i]) }
 
@@ -90,6 +93,7 @@ fn running_totals(tree: Tree, candidates: [Int]) -> List<Int> {
     invariant totals.size == candidates.size + 1
     invariant every i in 0..=at { totals[i] == likelihood_of(tree, candidates[..i]) }
 
+    proof likelihood_fits(tree, candidates[..at + 1])
     totals[at + 1] = totals[at] + tree.nodes[node].likelihood
   }
 

@@ -33,6 +33,8 @@ pub type Search { pub readonly tree: Tree, remaining: List<Int>, skipped: Set<In
 
 // Every node starts as a candidate, even one whose likelihood is 0.
 pub fn Search.new(take tree: Tree) -> Search {
+  claim terminates
+  claim never panics
   claim identical(result.tree, old tree)
   claim every node in result.tree.nodes {
     result.is_candidate(node.name) and not result.is_skipped(node.name)
@@ -44,6 +46,8 @@ pub fn Search.new(take tree: Tree) -> Search {
 
 // Returns the best question, or the outcome if there's nothing left to ask.
 pub fn Search.next(self) -> Next {
+  claim terminates
+  claim never panics
   claim if result is :ask(question) {
     @may_ask(question.branch) and @is_separated_by(question.branch)
   }
@@ -82,6 +86,8 @@ pub fn Search.next(self) -> Next {
 // Records whether the target is under a branch, which needn't be the one that was proposed. An
 // answer that's refused changes nothing.
 pub fn Search.answer(edit self, branch: Str, is_under: Bool) fails SearchError {
+  claim terminates
+  claim never panics
   claim succeeds == (@tree.positions.has(branch) and (old self).could_answer(branch, is_under))
   claim if fails { identical(self, old self) }
   claim identical(@skipped, old @skipped)
@@ -101,6 +107,8 @@ pub fn Search.answer(edit self, branch: Str, is_under: Bool) fails SearchError {
 // Never proposes this question again. Those about branches inside it are still allowed, and so is
 // an answer to it, if one turns up later.
 pub fn Search.skip(edit self, branch: Str) fails SearchError {
+  claim terminates
+  claim never panics
   claim succeeds == @tree.positions.has(branch)
   claim every name: Text {
     @is_skipped(name) == ((old self).is_skipped(name) or (succeeds and name == branch))
@@ -114,6 +122,8 @@ pub fn Search.skip(edit self, branch: Str) fails SearchError {
 
 // Returns the nodes that agree with every answer so far, in tree order.
 pub fn Search.candidates(self) -> List<Text> {
+  claim terminates
+  claim never panics
   claim result.size == @remaining.size
   claim every name: Text { result.has(name) == @is_candidate(name) }
 

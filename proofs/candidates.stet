@@ -33,3 +33,16 @@ proof fn passes_the_lead(tree: Tree, candidates: [Int], leader: Split, next: Spl
     if outdoes(tree, candidates, branch, next) { outdoes(tree, candidates, branch, leader) }
   }
 }
+
+// The likelihood of any of a tree's nodes fits in an Int, since that of all of them does.
+pub proof fn likelihood_fits(tree: Tree, nodes: [Int]) {
+  require every at, node in nodes {
+    0 <= node < tree.nodes.size and every earlier in 0..at { nodes[earlier] < node }
+  }
+
+  claim 0 <= likelihood_of(tree, nodes) <= Int.max_value()
+
+  weights = tree.nodes.map(node => node.likelihood)
+  some_weigh_less(weights, nodes)
+  sum_same(nodes, node => weights.get(node) else 0, node => tree.nodes.get(node)?.likelihood else 0)
+}

@@ -2,7 +2,7 @@
 part of tree
 
 // Some of the weights, with none taken twice, add up to no more than all of them.
-proof fn some_weigh_less(weights: [Int], rows: [Int]) {
+pub proof fn some_weigh_less(weights: [Int], rows: [Int]) {
   require every weight in weights { weight >= 0 }
   require every at, row in rows {
     0 <= row < weights.size and every earlier in 0..at { rows[earlier] != row }
