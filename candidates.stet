@@ -6,7 +6,7 @@
 // it.
 part proofs/candidates
 
-import ./split { Side, Split, is_better_value }
+import ./split { Side, Split, Worth, is_better_value, passes_the_lead }
 import ./tree { Tree, some_weigh_less }
 
 pub data Choice { branch: Int, split: Split }
@@ -27,6 +27,7 @@ pub fn best_question(tree: Tree, skipped: Set<Int>, candidates: [Int]) -> Choice
     }
   }
 
+  claim if result is some(choice) { is_chosen(tree, skipped, candidates, choice.branch) }
   claim if result is none {
     every branch in 0..tree.nodes.size { not is_open(tree, skipped, candidates, branch) }
   }
@@ -39,11 +40,12 @@ pub fn best_question(tree: Tree, skipped: Set<Int>, candidates: [Int]) -> Choice
     invariant if best is some(leader) {
       every at in 1..start {
         if is_allowed(tree, skipped, candidates[at]) {
-          not outdoes(tree, candidates, candidates[at], leader.split)
+          stays_ahead(tree, candidates, leader.branch, candidates[at])
         }
       }
     }
 
+    invariant if best is some(leader) { leader.branch <= candidates[start - 1] }
     invariant if best is none {
       every at in 1..start { not is_allowed(tree, skipped, candidates[at]) }
     }
@@ -62,11 +64,18 @@ pub fn best_question(tree: Tree, skipped: Set<Int>, candidates: [Int]) -> Choice
     split = Split { yes, no, cost }
     proof measure_run(tree, candidates, start, end)
     prove is_measured(tree, candidates, Choice { branch, split })
+    prove split.worth() == worth_of(tree, candidates, branch)
+    prove if best is some(leader) {
+      leader.split.worth() == worth_of(tree, candidates, leader.branch)
+    }
+
     if best is some(leader) and not split.beats(leader.split) { continue }
-    proof if best is some(leader) { passes_the_lead(tree, candidates, leader.split, split) }
+    proof if best is some(leader) { takes_the_lead(tree, candidates, leader.branch, branch) }
     best = Choice { branch, split }
   }
 
+  prove if best is some(choice) { is_chosen(tree, skipped, candidates, choice.branch) }
+  proof if best is some(choice) { is_not_outdone(tree, skipped, candidates, choice) }
   best
 }
 
@@ -175,6 +184,33 @@ spec fn gain_of(tree: Tree, candidates: [Int], branch: Int) -> Int {
 pub spec fn outdoes(tree: Tree, candidates: [Int], branch: Int, split: Split) -> Bool {
   tree.nodes.get(branch)?.cost is some(cost)
     and is_better_value(gain_of(tree, candidates, branch), cost, split.gain(), split.cost)
+}
+
+spec fn worth_of(tree: Tree, candidates: [Int], branch: Int) -> Worth {
+  opaque
+
+  claim result.cost >= 0
+
+  Worth {
+    gain: gain_of(tree, candidates, branch),
+    spread: on_side(tree, candidates, branch, true).size
+      * on_side(tree, candidates, branch, false).size,
+    cost: tree.nodes.get(branch)?.cost else 0,
+  }
+}
+
+// Whether `leader` outranks `other`, or ties with it and is no later in tree order.
+spec fn stays_ahead(tree: Tree, candidates: [Int], leader: Int, other: Int) -> Bool {
+  ours = worth_of(tree, candidates, leader)
+  theirs = worth_of(tree, candidates, other)
+  not theirs.outranks(ours) and (leader <= other or ours.outranks(theirs))
+}
+
+// Whether this is the question to ask. At most one branch can be.
+pub spec fn is_chosen(tree: Tree, skipped: Set<Int>, candidates: [Int], branch: Int) -> Bool {
+  is_open(tree, skipped, candidates, branch) and every other in 0..tree.nodes.size {
+    if is_open(tree, skipped, candidates, other) { stays_ahead(tree, candidates, branch, other) }
+  }
 }
 
 // Whether the candidates under candidates[start] are just those in start..end.

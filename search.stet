@@ -1,5 +1,7 @@
 // One search for one unknown node, an answer at a time.
-import ./candidates { Choice, are_connected, best_question, is_measured, outdoes, pruned }
+import ./candidates {
+  Choice, are_connected, best_question, is_chosen, is_measured, outdoes, pruned,
+}
 import ./plan { Plan, plan_for }
 import ./split { Amount, Side, Split }
 import ./tree { Tree }
@@ -61,6 +63,7 @@ pub fn Search.next(self) -> Next {
     }
   }
 
+  claim if result is :ask(question) { @should_ask(question.branch) }
   claim if result is not :ask(_) {
     every node in @tree.nodes { not (@may_ask(node.name) and @is_separated_by(node.name)) }
   }
@@ -169,4 +172,9 @@ pub spec fn Search.is_truly_described(self, question: Question) -> Bool {
 pub spec fn Search.would_outdo(self, branch: Str, question: Question) -> Bool {
   @tree.positions.get(branch) is some(position)
     and outdoes(@tree, @remaining, position, question.split())
+}
+
+// Whether this is the best of the open questions, once ties are broken.
+pub spec fn Search.should_ask(self, branch: Str) -> Bool {
+  @tree.positions.get(branch) is some(position) and is_chosen(@tree, @skipped, @remaining, position)
 }

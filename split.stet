@@ -16,6 +16,7 @@ pub data Split { yes: Side, no: Side, cost: Amount }
 pub fn Split.beats(self, other: Split) -> Bool {
   claim if is_better_value(@gain(), @cost, other.gain(), other.cost) { result }
   claim if is_better_value(other.gain(), other.cost, @gain(), @cost) { not result }
+  claim result == @worth().outranks(other.worth())
 
   if (@cost == 0) != (other.cost == 0) { return @cost == 0 }
 
@@ -51,4 +52,18 @@ pub spec fn Split.gain(self) -> Int { @yes.likelihood * @no.likelihood }
 pub spec fn is_better_value(gain: Int, cost: Int, other_gain: Int, other_cost: Int) -> Bool {
   if other_cost == 0 { return cost == 0 and gain > other_gain }
   cost == 0 or gain * other_cost > other_gain * cost
+}
+
+// All that a question is ranked by. `gain` is yes * no in likelihoods, and `spread` is in counts.
+pub spec data Worth { gain: Int, spread: Int, cost: Int }
+
+pub spec fn Split.worth(self) -> Worth {
+  Worth { gain: @gain(), spread: @yes.count * @no.count, cost: @cost }
+}
+
+// The better value comes first, and then the one that better divides the number of candidates.
+pub spec fn Worth.outranks(self, other: Worth) -> Bool {
+  is_better_value(@gain, @cost, other.gain, other.cost)
+    or (not is_better_value(other.gain, other.cost, @gain, @cost)
+      and is_better_value(@spread, @cost, other.spread, other.cost))
 }

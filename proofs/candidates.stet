@@ -26,11 +26,33 @@ proof fn measure_run(tree: Tree, candidates: [Int], start: Int, end: Int) {
   prove no == candidates[..start] + candidates[end..]
 }
 
-// What doesn't outdo the leader doesn't outdo the one that replaces it.
-proof fn passes_the_lead(tree: Tree, candidates: [Int], leader: Split, next: Split) {
-  require not is_better_value(leader.gain(), leader.cost, next.gain(), next.cost)
+// A question that outranks the leader is ahead of all that the leader was.
+proof fn takes_the_lead(tree: Tree, candidates: [Int], leader: Int, next: Int) {
+  spec ours = worth_of(tree, candidates, next)
+  spec beaten = worth_of(tree, candidates, leader)
+
+  require ours.outranks(beaten)
+
+  claim every other in 0..tree.nodes.size {
+    if stays_ahead(tree, candidates, leader, other) { stays_ahead(tree, candidates, next, other) }
+  } by {
+    passes_the_lead(ours, beaten, worth_of(tree, candidates, other))
+  }
+}
+
+// No open question is better value than the chosen one, whatever breaks the ties.
+proof fn is_not_outdone(tree: Tree, skipped: Set<Int>, candidates: [Int], choice: Choice) {
+  require is_chosen(tree, skipped, candidates, choice.branch)
+    and is_measured(tree, candidates, choice)
   claim every branch in 0..tree.nodes.size {
-    if outdoes(tree, candidates, branch, next) { outdoes(tree, candidates, branch, leader) }
+    if is_open(tree, skipped, candidates, branch) {
+      not outdoes(tree, candidates, branch, choice.split)
+    }
+  } by {
+    prove stays_ahead(tree, candidates, choice.branch, branch)
+    unfold worth_of(tree, candidates, branch)
+    unfold worth_of(tree, candidates, choice.branch)
+    prove choice.split.gain() == gain_of(tree, candidates, choice.branch)
   }
 }
 
