@@ -86,6 +86,7 @@ pub fn pruned(tree: Tree, candidates: [Int], branch: Int, is_under: Bool) -> Lis
     result.has(node) == (candidates.has(node) and tree.covers(branch, node) == is_under)
   }
 
+  claim result == on_side(tree, candidates, branch, is_under)
   claim result.is_empty() or are_connected(tree, result)
 
   candidates.filter(node => tree.covers(branch, node) == is_under)
@@ -144,7 +145,7 @@ pub spec fn are_connected(tree: Tree, candidates: [Int]) -> Bool {
     }
 }
 
-spec fn is_allowed(tree: Tree, skipped: Set<Int>, branch: Int) -> Bool {
+pub spec fn is_allowed(tree: Tree, skipped: Set<Int>, branch: Int) -> Bool {
   0 <= branch < tree.nodes.size and tree.nodes[branch].cost is not none and not skipped.has(branch)
 }
 
@@ -160,7 +161,7 @@ spec fn likelihood_of(tree: Tree, nodes: [Int]) -> Int {
 }
 
 // The candidates for which `is_under` is the truthful answer.
-spec fn on_side(tree: Tree, candidates: [Int], branch: Int, is_under: Bool) -> [Int] {
+pub spec fn on_side(tree: Tree, candidates: [Int], branch: Int, is_under: Bool) -> [Int] {
   candidates.filter(node => is_in_branch(tree, branch, node) == is_under)
 }
 

@@ -1,6 +1,11 @@
 // Works out every question that a search could ask, and what they're expected to cost.
+part proofs/plan
+
 import json
-import ./candidates { Choice, are_connected, best_question, is_open, pruned }
+import ./candidates {
+  Choice, are_connected, best_question, is_allowed, is_chosen, is_measured, is_open,
+  likelihood_fits, on_side, pruned,
+}
 import ./split { Side, Split }
 import ./tree { Tree }
 
@@ -42,10 +47,20 @@ fn describe(lead: Lead) -> Text {
 // A question that has been given its number, but whose answers haven't been followed yet.
 type Waiting { choice: Choice, candidates: List<Int> }
 
-type Queue { waiting: Deque<Waiting> = Deque(), numbered: Int = 0 }
+type Queue {
+  waiting: Deque<Waiting> = Deque(),
+  numbered: Int = 0,
+  groups: ProofOnly<List<List<Int>>> = proof_only([]),
+}
 
 pub fn plan_for(tree: Tree, skipped: Set<Int>, candidates: [Int]) -> Plan {
   proved require are_connected(tree, candidates)
+  claim is_planned(tree, skipped, result.steps, result.start, 0, candidates)
+  claim every step in result.steps {
+    tree.positions.get(step.branch) is some(branch) and is_allowed(tree, skipped, branch)
+  }
+
+  claim result.is_well_formed()
 
   total = candidates.sum(node => tree.nodes[node].likelihood)
   whole = Side { count: candidates.size, likelihood: total }
@@ -53,7 +68,10 @@ pub fn plan_for(tree: Tree, skipped: Set<Int>, candidates: [Int]) -> Plan {
   var queue = Queue {}, steps = List<Step>(), expected_cost = 0.0
   start = queue.lead_to(tree, skipped, candidates)
   while queue.waiting.pop_front() is some(next) {
-    invariant queue.is_sound(tree, skipped)
+    invariant queue.is_sound(tree, skipped) and queue.numbered == steps.size + queue.waiting.size
+    invariant is_lead_for(tree, skipped, queue.groups, start, 0, candidates)
+    invariant every number, step in steps { is_step_for(tree, skipped, queue.groups, number, step) }
+    invariant are_led_to(start, steps, queue.numbered)
 
     branch = next.choice.branch
     split = next.choice.split
@@ -63,15 +81,25 @@ pub fn plan_for(tree: Tree, skipped: Set<Int>, candidates: [Int]) -> Plan {
     expected_cost += F64(split.cost) * chance_of_asking(split, whole)
   }
 
+  proof steps_join_up(tree, skipped, queue.groups, steps, start, 0, candidates)
   Plan { start, steps, expected_cost }
 }
 
 // Queues the question for these candidates, or returns their outcome if there isn't one.
 fn Queue.lead_to(edit self, tree: Tree, skipped: Set<Int>, take candidates: List<Int>) -> Lead {
   proved require are_connected(tree, candidates) and @is_sound(tree, skipped)
-  claim @is_sound(tree, skipped)
+  claim @is_sound(tree, skipped) and @numbered - @waiting.size == old (@numbered - @waiting.size)
+  claim if result is :step(number) {
+    number == old @numbered and @numbered == number + 1
+  } else {
+    @numbered == old @numbered
+  }
+
+  claim (old @groups).is_prefix_of(@groups)
+  claim is_lead_for(tree, skipped, @groups, result, old @numbered, candidates)
 
   if best_question(tree, skipped, candidates) is some(choice) {
+    @groups = proof_only(@groups + [candidates])
     @waiting.push_back(Waiting { choice, candidates })
     @numbered += 1
     return :step(@numbered - 1)
@@ -90,9 +118,64 @@ fn chance_of_asking(split: Split, whole: Side) -> F64 {
   F64(split.yes.likelihood + split.no.likelihood) / F64(whole.likelihood)
 }
 
-spec fn Queue.is_sound(self, tree: Tree, skipped: Set<Int>) -> Bool {
-  every next in @waiting {
-    are_connected(tree, next.candidates)
-      and is_open(tree, skipped, next.candidates, next.choice.branch)
+// The claims above are written in these terms.
+
+// Every answer leads to an outcome or a later step, and no step is left over.
+pub spec fn Plan.is_well_formed(self) -> Bool {
+  are_led_to(@start, @steps, @steps.size) and every number, step in @steps {
+    (if step.if_yes is :step(later) { number < later < @steps.size })
+      and (if step.if_no is :step(later) { number < later < @steps.size })
   }
+}
+
+// Whether each of the first `count` numbers is where the plan starts, or where some answer leads.
+spec fn are_led_to(start: Lead, steps: [Step], count: Int) -> Bool {
+  every number in 0..count {
+    start == :step(number)
+      or any step in steps { step.if_yes == :step(number) or step.if_no == :step(number) }
+  }
+}
+
+// Whether a step asks the question that's chosen for these candidates, at its true cost.
+pub spec fn is_question(tree: Tree, skipped: Set<Int>, step: Step, candidates: [Int]) -> Bool {
+  tree.positions.get(step.branch) is some(branch)
+    and is_chosen(tree, skipped, candidates, branch)
+    and tree.nodes[branch].cost == step.cost
+}
+
+// Whether no allowed question separates the candidates, and the lead names just them, in order.
+pub spec fn is_outcome(tree: Tree, skipped: Set<Int>, lead: Lead, candidates: [Int]) -> Bool {
+  (every branch in 0..tree.nodes.size { not is_open(tree, skipped, candidates, branch) })
+    and match lead {
+      :step(_) => false
+      :found(name) => are_names_of(tree, [name], candidates)
+      :undecided(names) => names.size >= 2 and are_names_of(tree, names, candidates)
+    }
+}
+
+spec fn are_names_of(tree: Tree, names: [Text], nodes: [Int]) -> Bool {
+  names.size == nodes.size and every at, node in nodes { tree.nodes.get(node)?.name == names[at] }
+}
+
+// Whether every way on from a lead asks the right questions, and ends in the right outcome. Those
+// ways may only use the steps from `first` on, and only go forward.
+pub spec fn is_planned(
+  tree: Tree,
+  skipped: Set<Int>,
+  steps: [Step],
+  lead: Lead,
+  first: Int,
+  candidates: [Int],
+) -> Bool {
+  decreases steps.size - first
+
+  :step(number) = lead else return is_outcome(tree, skipped, lead, candidates)
+  if number < first { return false }
+  step = steps.get(number) else return false
+  branch = tree.positions.get(step.branch) else return false
+  yes = on_side(tree, candidates, branch, true)
+  no = on_side(tree, candidates, branch, false)
+  is_question(tree, skipped, step, candidates)
+    and is_planned(tree, skipped, steps, step.if_yes, number + 1, yes)
+    and is_planned(tree, skipped, steps, step.if_no, number + 1, no)
 }

@@ -2,7 +2,7 @@
 import ./candidates {
   Choice, are_connected, best_question, is_chosen, is_measured, outdoes, pruned,
 }
-import ./plan { Plan, plan_for }
+import ./plan { Lead, Plan, is_planned, plan_for }
 import ./split { Amount, Side, Split }
 import ./tree { Tree }
 
@@ -134,7 +134,13 @@ pub fn Search.candidates(self) -> List<Text> {
 }
 
 // Returns all that this search would ask from here on, if nothing more is skipped.
-pub fn Search.plan(self) -> Plan { plan_for(@tree, @skipped, @remaining) }
+pub fn Search.plan(self) -> Plan {
+  claim @is_planned_by(result, result.start)
+  claim every step in result.steps { @may_ask(step.branch) }
+  claim result.is_well_formed()
+
+  plan_for(@tree, @skipped, @remaining)
+}
 
 // The claims above are written in these terms.
 
@@ -177,4 +183,9 @@ pub spec fn Search.would_outdo(self, branch: Str, question: Question) -> Bool {
 // Whether this is the best of the open questions, once ties are broken.
 pub spec fn Search.should_ask(self, branch: Str) -> Bool {
   @tree.positions.get(branch) is some(position) and is_chosen(@tree, @skipped, @remaining, position)
+}
+
+// Whether the plan, from this lead on, is right for the candidates that are left.
+pub spec fn Search.is_planned_by(self, plan: Plan, lead: Lead) -> Bool {
+  is_planned(@tree, @skipped, plan.steps, lead, 0, @remaining)
 }
