@@ -2,6 +2,10 @@
 
 pub module
 
+must not panic
+must terminate
+must be proved
+
 import ./plan
 import ./search
 import ./split

@@ -4,7 +4,7 @@ part proofs/plan
 import json
 import ./candidates {
   Choice, are_connected, best_question, is_allowed, is_chosen, is_measured, is_open,
-  likelihood_fits, on_side, pruned,
+  likelihood_fits, on_side, pruned, sides_add_up,
 }
 import ./split { Side, Split }
 import ./tree { Tree }
@@ -38,7 +38,7 @@ Plan is Shown {
 
 fn describe(lead: Lead) -> Text {
   match lead {
-    :step(index) => "go to {index + 1}"
+    :step(index) => "go to {i128(index) + 1}"  // A caller may build a plan with any number here.
     :found(name) => "it's {json.quote(name)}"
     :undecided(names) => "it's one of {names.map(name => json.quote(name)).join(", ")}"
   }
@@ -61,7 +61,9 @@ pub fn plan_for(tree: Tree, skipped: Set<Int>, candidates: [Int]) -> Plan {
   }
 
   claim result.is_well_formed()
+  claim result.steps.size < candidates.size
 
+  proof likelihood_fits(tree, candidates)
   total = candidates.sum(node => tree.nodes[node].likelihood)
   whole = Side { count: candidates.size, likelihood: total }
 
@@ -72,9 +74,14 @@ pub fn plan_for(tree: Tree, skipped: Set<Int>, candidates: [Int]) -> Plan {
     invariant is_lead_for(tree, skipped, queue.groups, start, 0, candidates)
     invariant every number, step in steps { is_step_for(tree, skipped, queue.groups, number, step) }
     invariant are_led_to(start, steps, queue.numbered)
+    invariant queue.load() >= 0 and steps.size + queue.load() < candidates.size
+    decreases candidates.size - steps.size
 
     branch = next.choice.branch
     split = next.choice.split
+    proof likelihood_fits(tree, next.candidates)
+    proof sides_add_up(tree, next.candidates, branch)
+    prove steps.size + queue.load() + next.candidates.size - 1 < candidates.size
     if_yes = queue.lead_to(tree, skipped, pruned(tree, next.candidates, branch, true))
     if_no = queue.lead_to(tree, skipped, pruned(tree, next.candidates, branch, false))
     steps.push(Step { branch: tree.nodes[branch].name, cost: split.cost, if_yes, if_no })
@@ -88,6 +95,7 @@ pub fn plan_for(tree: Tree, skipped: Set<Int>, candidates: [Int]) -> Plan {
 // Queues the question for these candidates, or returns their outcome if there isn't one.
 fn Queue.lead_to(edit self, tree: Tree, skipped: Set<Int>, take candidates: List<Int>) -> Lead {
   proved require are_connected(tree, candidates) and @is_sound(tree, skipped)
+  proved require @numbered < Int.max_value()
   claim @is_sound(tree, skipped) and @numbered - @waiting.size == old (@numbered - @waiting.size)
   claim if result is :step(number) {
     number == old @numbered and @numbered == number + 1
@@ -95,6 +103,7 @@ fn Queue.lead_to(edit self, tree: Tree, skipped: Set<Int>, take candidates: List
     @numbered == old @numbered
   }
 
+  claim @load() <= old @load() + candidates.size - 1
   claim (old @groups).is_prefix_of(@groups)
   claim is_lead_for(tree, skipped, @groups, result, old @numbered, candidates)
 
@@ -111,6 +120,9 @@ fn Queue.lead_to(edit self, tree: Tree, skipped: Set<Int>, take candidates: List
 
 // If no candidate has any likelihood, they count as equally likely.
 fn chance_of_asking(split: Split, whole: Side) -> F64 {
+  proved require split.yes.count + split.no.count <= Int.max_value()
+  proved require split.yes.likelihood + split.no.likelihood <= Int.max_value()
+
   if whole.likelihood == 0 {
     return F64(split.yes.count + split.no.count) / F64(whole.count)
   }

@@ -135,9 +135,11 @@ pub fn Search.candidates(self) -> List<Text> {
 
 // Returns all that this search would ask from here on, if nothing more is skipped.
 pub fn Search.plan(self) -> Plan {
+  claim terminates
+  claim never panics
   claim @is_planned_by(result, result.start)
   claim every step in result.steps { @may_ask(step.branch) }
-  claim result.is_well_formed()
+  claim result.is_well_formed() and result.steps.size < @remaining.size
 
   plan_for(@tree, @skipped, @remaining)
 }

@@ -68,3 +68,11 @@ pub proof fn likelihood_fits(tree: Tree, nodes: [Int]) {
   some_weigh_less(weights, nodes)
   sum_same(nodes, node => weights.get(node) else 0, node => tree.nodes.get(node)?.likelihood else 0)
 }
+
+// Each candidate is on just one side of a question.
+pub proof fn sides_add_up(tree: Tree, candidates: [Int], branch: Int) {
+  spec yes = on_side(tree, candidates, branch, true)
+  spec no = on_side(tree, candidates, branch, false)
+  claim yes.size + no.size == candidates.size
+  claim likelihood_of(tree, yes) + likelihood_of(tree, no) == likelihood_of(tree, candidates)
+}

@@ -12,6 +12,9 @@ spec fn Queue.is_sound(self, tree: Tree, skipped: Set<Int>) -> Bool {
   }
 }
 
+// The most steps that the waiting questions can still need.
+spec fn Queue.load(self) -> Int { @waiting.items().sum(next => next.candidates.size - 1) }
+
 // Whether a lead is the outcome for some candidates, or else goes to their step, from `first` on.
 spec fn is_lead_for(
   tree: Tree,

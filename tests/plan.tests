@@ -55,6 +55,12 @@ test "a name can't add a line to the written plan" {
   expect plan.text().lines() == [`Nothing to ask: it's "a\n\"b"`, "Expected cost: 0.00"]
 }
 
+test "a plan that was built by hand can be written out, whatever its numbers" {
+  step = Step { branch: "a", cost: 1, if_yes: :step(Int.max_value()), if_no: :found("b") }
+  plan = Plan { start: :step(0), steps: [step], expected_cost: 1.0 }
+  expect plan.text().lines()[1] == "   yes: go to 9223372036854775808"
+}
+
 // Follows the plan beside a live search, and returns what the questions cost.
 fn follow(plan: Plan, take search: Search, nodes: [Node], target: Str) -> Int {
   var lead = copy plan.start, spent = 0
