@@ -1,4 +1,5 @@
 // Laws about several calls. This file is only here for its proofs, and users can't import it.
+import ./plan { Lead, Plan }
 import ./search { Next, Search }
 
 pub type Move = answer(Text) | skip(Text)
@@ -40,4 +41,71 @@ pub fn skip_then_play(edit search: Search, skipped: Str, moves: [(Move, Bool)]) 
   }
 
   search.next()
+}
+
+// Gives a plan and a live search the same answers, truthful or not. They always agree on what comes
+// next, and the search refuses none of the answers.
+pub fn plan_agrees_with_search(edit search: Search, answers: [Bool]) -> Bool {
+  claim succeeds and result
+  claim never panics
+
+  plan = search.plan()
+  var lead = copy plan.start
+  for is_under in answers {
+    invariant search.is_planned_by(plan, lead)
+
+    if not says_the_same(search, plan, lead) { return false }
+    :step(number) = lead else break
+    lead = take_step(edit search, plan, number, is_under)
+  }
+
+  says_the_same(search, plan, lead)
+}
+
+// Follows a plan truthfully for the target. It comes to an outcome, and that holds the target.
+pub fn follow_plan(edit search: Search, target: Str) -> Lead {
+  proved require search.is_candidate(target)
+  claim succeeds and match result {
+    :step(_) => false
+    :found(name) => name == target
+    :undecided(names) => names.has(target)
+  }
+
+  claim terminates
+  claim never panics
+
+  plan = search.plan()
+  var lead = copy plan.start
+  while lead is :step(number) {
+    invariant search.is_planned_by(plan, lead) and search.is_candidate(target)
+    decreases if lead is :step(at) { plan.steps.size - at } else { 0 }
+
+    is_under = search.tree.is_under(target, plan.steps[number].branch)
+    lead = take_step(edit search, plan, number, is_under)
+  }
+
+  lead
+}
+
+fn says_the_same(search: Search, plan: Plan, lead: Lead) -> Bool {
+  claim if search.is_planned_by(plan, lead) { result }
+
+  match search.next() {
+    :ask(question) => lead is :step(number)
+      and plan.steps.get(number) is some(step)
+      and step.branch == question.branch
+      and step.cost == question.cost
+    :found(name) => lead == :found(name)
+    :undecided(names) => lead == :undecided(names)
+  }
+}
+
+// Answers a step's question in the live search, and returns where the plan goes for that answer.
+fn take_step(edit search: Search, plan: Plan, number: Int, is_under: Bool) -> Lead {
+  proved require search.is_planned_by(plan, :step(number))
+  claim succeeds and search.is_planned_by(plan, result)
+
+  step = plan.steps[number]
+  search.answer(step.branch, is_under)
+  if is_under { step.if_yes } else { step.if_no }
 }

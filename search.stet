@@ -1,6 +1,6 @@
 // One search for one unknown node, an answer at a time.
 import ./candidates {
-  Choice, are_connected, best_question, is_chosen, is_measured, outdoes, pruned,
+  Choice, are_connected, best_question, is_chosen, is_measured, on_side, outdoes, pruned,
 }
 import ./plan { Lead, Plan, is_planned, plan_for }
 import ./split { Amount, Side, Split }
@@ -94,6 +94,10 @@ pub fn Search.answer(edit self, branch: Str, is_under: Bool) fails SearchError {
   claim succeeds == (@tree.positions.has(branch) and (old self).could_answer(branch, is_under))
   claim if fails { identical(self, old self) }
   claim identical(@skipped, old @skipped)
+  claim if succeeds {
+    @remaining == on_side(@tree, old @remaining, @tree.positions[branch], is_under)
+  }
+
   claim if succeeds {
     every name: Text {
       @is_candidate(name)
