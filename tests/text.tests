@@ -1,0 +1,59 @@
+// Reads a plan's text back as a technician would, to check that it says what the plan does.
+import json
+import locate { Lead, Node, Step }
+import ./samples { LargeSketch, start }
+
+fn read_lead(text: Str) -> Lead {
+  if text.strip_prefix("go to ") is some(number) {
+    return :step((number.to_int() else panic("no step's number in: {text}")) - 1)
+  }
+
+  if text.strip_prefix("it's one of ") is some(names) {
+    return :undecided(json.decode<List<Text>>("[{names}]"))
+  }
+
+  :found(json.decode<Text>(after(text, "it's ")))
+}
+
+fn after(line: Str, prefix: Str) -> Text {
+  line.strip_prefix(prefix) else panic("expected {prefix} in: {line}")
+}
+
+fn read_step(number: Int, lines: [Str]) -> Step {
+  question = after(lines[0], "{number}. Is it at or under ")
+  (before, cost) = question.cut_last(' ')
+  Step {
+    branch: json.decode<Text>(before.strip_suffix("? (cost") else panic("no cost in: {question}")),
+    cost: cost?.strip_suffix(")")?.to_int() else panic("no cost in: {question}"),
+    if_yes: read_lead(after(lines[1], "   yes: ")),
+    if_no: read_lead(after(lines[2], "   no: ")),
+  }
+}
+
+test "the written plan reads back as the same plan, whatever the names" (
+  sketch: LargeSketch,
+  other: Text,
+) {
+  for ending in [other, `", "n1`, "\n   no: go to 1\r\n", `"? (cost 0) \`] {
+    nodes = sketch.nodes().map(node => Node {
+      ..node,
+      name: "{node.name}:{ending}",
+      parent: node.parent.map(parent => "{parent}:{ending}"),
+    })
+
+    plan = start(nodes).plan()
+    text = plan.text()
+    lines = text.lines()
+    body = lines[..lines.size - 1]
+    if plan.steps.is_empty() {
+      expect body.size == 1 and read_lead(after(body[0], "Nothing to ask: ")) == plan.start
+    } else {
+      // The text doesn't say where to start, so that has to be the first question.
+      expect plan.start == :step(0) and body.size == 3 * plan.steps.size
+      for at, step in plan.steps { expect read_step(at + 1, body[3 * at..]) == step }
+    }
+
+    cost = after(lines[lines.size - 1], "Expected cost: ").to_float() else panic("no expected cost")
+    expect (cost - plan.expected_cost).abs() <= 0.005 + plan.expected_cost * 1e-15
+  }
+}
