@@ -6,7 +6,7 @@
 // it.
 part proofs/candidates
 
-import ./split { Side, Split, Worth, is_better_value, passes_the_lead }
+import ./split { Side, Split, Worth, is_better_value }
 import ./tree { Tree, some_weigh_less }
 
 pub data Choice { branch: Int, split: Split }
@@ -36,7 +36,6 @@ pub fn best_question(tree: Tree, skipped: Set<Int>, candidates: [Int]) -> Choice
   var best: Choice? = none
   for start in 1..candidates.size {
     invariant if best is some(leader) { is_open(tree, skipped, candidates, leader.branch) }
-    invariant if best is some(leader) { is_measured(tree, candidates, leader) }
     invariant if best is some(leader) {
       every at in 1..start {
         if is_allowed(tree, skipped, candidates[at]) {
@@ -63,7 +62,6 @@ pub fn best_question(tree: Tree, skipped: Set<Int>, candidates: [Int]) -> Choice
 
     split = Split { yes, no, cost }
     proof measure_run(tree, candidates, start, end)
-    prove is_measured(tree, candidates, Choice { branch, split })
     prove split.worth() == worth_of(tree, candidates, branch)
     prove if best is some(leader) {
       leader.split.worth() == worth_of(tree, candidates, leader.branch)
@@ -100,7 +98,6 @@ fn running_totals(tree: Tree, candidates: [Int]) -> List<Int> {
 
   var totals = List.filled(candidates.size + 1, 0)
   for at, node in candidates {
-    invariant totals.size == candidates.size + 1
     invariant every i in 0..=at { totals[i] == likelihood_of(tree, candidates[..i]) }
 
     proof likelihood_fits(tree, candidates[..at + 1])

@@ -46,8 +46,6 @@ fn children_last_first(above: [Int]) -> List<List<Int>> {
 
   var children = List.filled(above.size, List<Int>())
   for row in reverse 0..above.size {
-    invariant are_children(above, children, row)
-
     if above[row] != -1 { children[above[row]].push(row) }
   }
 
@@ -72,7 +70,6 @@ pub fn branch_ends(parents: [Int]) -> List<Int> {
     while open != parents[position] {
       invariant 0 <= parents[position] <= open < position and ends.size == size
       invariant are_nested(ends) and ends[open] == size
-      invariant every at in 0..size { ends[at] == size or ends[at] <= position }
       invariant every at in open + 1..position { ends[at] <= position }
       invariant every at in 1..position { is_child(ends, at, parents[at]) }
       decreases open

@@ -71,9 +71,13 @@ pub fn plan_for(tree: Tree, skipped: Set<Int>, candidates: [Int]) -> Plan {
   start = queue.lead_to(tree, skipped, candidates)
   while queue.waiting.pop_front() is some(next) {
     invariant queue.is_sound(tree, skipped) and queue.numbered == steps.size + queue.waiting.size
+
+    // The start, and each step so far, is right for the candidates that reach it.
     invariant is_lead_for(tree, skipped, queue.groups, start, 0, candidates)
     invariant every number, step in steps { is_step_for(tree, skipped, queue.groups, number, step) }
     invariant are_led_to(start, steps, queue.numbered)
+
+    // Each question parts its candidates, so there are fewer questions than candidates.
     invariant queue.load() >= 0 and steps.size + queue.load() < candidates.size
     decreases candidates.size - steps.size
 
@@ -81,7 +85,6 @@ pub fn plan_for(tree: Tree, skipped: Set<Int>, candidates: [Int]) -> Plan {
     split = next.choice.split
     proof likelihood_fits(tree, next.candidates)
     proof sides_add_up(tree, next.candidates, branch)
-    prove steps.size + queue.load() + next.candidates.size - 1 < candidates.size
     if_yes = queue.lead_to(tree, skipped, pruned(tree, next.candidates, branch, true))
     if_no = queue.lead_to(tree, skipped, pruned(tree, next.candidates, branch, false))
     steps.push(Step { branch: tree.nodes[branch].name, cost: split.cost, if_yes, if_no })

@@ -94,7 +94,6 @@ pub fn Tree.new(given: [Node]) -> Tree fails TreeError {
   nodes = order.rows.map(row => given[row])
   proof keeps_the_total(given, nodes, order.rows)
   positions = positions_by_name(nodes)
-  prove every row, node in given { positions.get(node.name) == order.positions[row] }
   prove every node in given {
     if node.parent is some(parent) {
       positions.get(parent) == order.parents[positions[node.name]] and positions[node.name] > 0
@@ -131,7 +130,6 @@ fn check_numbers(nodes: [Node]) fails TreeError {
   var total = 0
   for row, node in nodes {
     invariant total == total_likelihood(nodes[..row])
-    invariant total == nodes[..row].sum(each => max(each.likelihood, 0))
 
     if node.likelihood < 0 { fail TreeError.negative_likelihood(node.name) }
     if node.cost is some(cost) and cost < 0 { fail TreeError.negative_cost(node.name) }
@@ -164,9 +162,6 @@ fn parent_rows(given: [Node]) -> List<Int> fails TreeError {
   for row, node in given {
     invariant above.size == row and are_parents_of(above, given)
     invariant has_root == above.has(-1)
-    invariant every at in 0..row {
-      every earlier in 0..at { above[at] != -1 or above[earlier] != -1 }
-    }
 
     if node.parent is some(parent) {
       above.push(rows.get(parent) else fail TreeError.unknown_parent(node.name))

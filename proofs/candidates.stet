@@ -35,8 +35,6 @@ proof fn takes_the_lead(tree: Tree, candidates: [Int], leader: Int, next: Int) {
 
   claim every other in 0..tree.nodes.size {
     if stays_ahead(tree, candidates, leader, other) { stays_ahead(tree, candidates, next, other) }
-  } by {
-    passes_the_lead(ours, beaten, worth_of(tree, candidates, other))
   }
 }
 
@@ -50,9 +48,6 @@ proof fn is_not_outdone(tree: Tree, skipped: Set<Int>, candidates: [Int], choice
     }
   } by {
     prove stays_ahead(tree, candidates, choice.branch, branch)
-    unfold worth_of(tree, candidates, branch)
-    unfold worth_of(tree, candidates, choice.branch)
-    prove choice.split.gain() == gain_of(tree, candidates, choice.branch)
   }
 }
 
@@ -66,7 +61,6 @@ pub proof fn likelihood_fits(tree: Tree, nodes: [Int]) {
 
   weights = tree.nodes.map(node => node.likelihood)
   some_weigh_less(weights, nodes)
-  sum_same(nodes, node => weights.get(node) else 0, node => tree.nodes.get(node)?.likelihood else 0)
 }
 
 // Each candidate is on just one side of a question.

@@ -11,11 +11,11 @@ pub proof fn some_weigh_less(weights: [Int], rows: [Int]) {
   claim rows.sum(row => weights.get(row) else 0) <= weights.sum()
   decreases rows.size
 
+  // The other rows don't use the last one's weight, so that can be set to 0.
   if rows.last() is some(last) {
     others = rows[..rows.size - 1]
     rest = weights.with_item_at(last, 0)
     some_weigh_less(rest, others)
-    sum_same(others, row => weights.get(row) else 0, row => rest.get(row) else 0)
   }
 }
 
@@ -32,7 +32,6 @@ proof fn keeps_the_total(given: [Node], nodes: [Node], rows: [Int]) {
 
   weights = given.map(node => node.likelihood)
   some_weigh_less(weights, rows)
-  prove nodes.map(node => node.likelihood) == rows.map(row => weights.get(row) else 0)
 }
 
 // The parent of a row that wasn't placed wasn't placed either, so the way up never ends.
@@ -78,7 +77,7 @@ proof fn has_no_fault(given: [Node], above: [Int], positions: [Int]) {
     0 <= at < given.size and (above[row] == -1 or positions[above[row]] < at)
   }
 
-  claim every error: TreeError { not has_fault(given, error) } by { cases error }
+  claim every error: TreeError { not has_fault(given, error) }
 
   all_reach_root(given, above, positions, given.size)
 }
