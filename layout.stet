@@ -23,19 +23,25 @@ pub fn depth_first(above: [Int]) -> Layout {
   var rows = List<Int>(), parents = List<Int>(), positions = List.filled(above.size, -1)
   var pending = List<Int>()
   if above.find(-1) is some(root) { pending.push(root) }
-  while pending.pop() is some(row) {
-    invariant is_laid_out(above, rows, parents, positions)
+  for position in 0..above.size {
+    invariant rows.size == position and is_laid_out(above, rows, parents, positions)
     invariant are_pending(above, positions, pending)
     invariant are_deepest_last(above, parents, positions, pending)
-    decreases positions.count(position => position == -1)
 
+    row = pending.pop() else break
     parents.push(if above[row] == -1 { -1 } else { positions[above[row]] })
-    positions[row] = rows.size
+    positions[row] = position
     rows.push(row)
     pending.extend(children[row])
   }
 
-  proof pigeonhole_in_range(rows, row => row, 0, above.size)
+  // If the loop ran to its end, then every row has been placed.
+  prove if rows.size == above.size {
+    every row in 0..above.size { positions[row] >= 0 }
+  } by {
+    pigeonhole_in_range(rows, row => row, 0, above.size)
+  }
+
   Layout { rows, parents, positions }
 }
 
@@ -67,13 +73,13 @@ pub fn branch_ends(parents: [Int]) -> List<Int> {
     invariant every at in 0..size { ends[at] == size or ends[at] < position }
 
     var open = position - 1
-    while open != parents[position] {
-      invariant 0 <= parents[position] <= open < position and ends.size == size
+    for climbed in 0..position {
+      invariant 0 <= parents[position] <= open < position - climbed and ends.size == size
       invariant are_nested(ends) and ends[open] == size
       invariant every at in open + 1..position { ends[at] <= position }
       invariant every at in 1..position { is_child(ends, at, parents[at]) }
-      decreases open
 
+      if open == parents[position] { break }
       ends[open] = position
       open = parents[open]
     }

@@ -1,4 +1,8 @@
 // Works out every question that a search could ask, and what they're expected to cost.
+
+// locate.stet's line covers this file too, but without this one `stet add` still warns of a guard.
+must not panic
+
 part proofs/plan
 
 import json
@@ -69,18 +73,18 @@ pub fn plan_for(tree: Tree, skipped: Set<Int>, candidates: [Int]) -> Plan {
 
   var queue = Queue {}, steps = List<Step>(), expected_cost = 0.0
   start = queue.lead_to(tree, skipped, candidates)
-  while queue.waiting.pop_front() is some(next) {
+
+  // Each question parts its candidates, so there are fewer questions than candidates.
+  for done in 0..candidates.size - 1 {
     invariant queue.is_sound(tree, skipped) and queue.numbered == steps.size + queue.waiting.size
 
     // The start, and each step so far, is right for the candidates that reach it.
     invariant is_lead_for(tree, skipped, queue.groups, start, 0, candidates)
     invariant every number, step in steps { is_step_for(tree, skipped, queue.groups, number, step) }
     invariant are_led_to(start, steps, queue.numbered)
+    invariant steps.size == done and steps.size + queue.load() < candidates.size
 
-    // Each question parts its candidates, so there are fewer questions than candidates.
-    invariant queue.load() >= 0 and steps.size + queue.load() < candidates.size
-    decreases candidates.size - steps.size
-
+    next = queue.waiting.pop_front() else break
     branch = next.choice.branch
     split = next.choice.split
     proof likelihood_fits(tree, next.candidates)
@@ -91,6 +95,7 @@ pub fn plan_for(tree: Tree, skipped: Set<Int>, candidates: [Int]) -> Plan {
     expected_cost += F64(split.cost) * chance_of_asking(split, whole)
   }
 
+  prove queue.load() >= queue.waiting.size
   proof steps_join_up(tree, skipped, queue.groups, steps, start, 0, candidates)
   Plan { start, steps, expected_cost }
 }
