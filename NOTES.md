@@ -13,9 +13,12 @@
 4. The search stops only when no allowed question separates the candidates, and then I get all of them, with no guess.
 5. No allowed question divides the remaining likelihood better for its cost than the one I'm asked.
 6. The written plan asks what a live search would ask, and its expected cost is what following it costs on average.
+7. Any list that forms one tree, with numbers in range, is accepted. Any other is refused for a fault that it really has.
+8. No call panics or runs forever, whatever I give it.
 
 ## Other rules
 - Nodes may be given in any order. "Tree order" is depth first, with siblings in the order that they were given.
+- A list with several faults is refused for just one of them. The node that a `cycle` error names may be in the circle, or hang below it.
 - Names are compared byte for byte.
 - A question that costs 0 is asked before any that doesn't, and free questions are ranked by `yes × no`.
 - A tie goes to the question that better divides the number of candidates for its cost, and then to the first in tree order.

@@ -64,15 +64,31 @@ The question that's proposed has the highest `yes × no / cost`, where `yes` and
 Each question takes about one pass over the candidates. A chain or a bushy tree of a million nodes is planned in about 2 seconds. If one node has very many children, they can only be ruled out one by one, and the time grows with their square: 10,000 take about a second.
 
 ## What's proved
-These hold for every call that returns.
+Every call finishes without a panic, for any input, unless it runs out of memory. No proof says how long it takes.
+
+**Trees**
+- A list is accepted if it's one tree, with distinct names and numbers in range. Any other is refused, with an error that's true of it.
 - A tree holds the nodes that were given, and "under" follows their parents.
+
+**Searches**
 - An answer keeps exactly the candidates that agree with it. So with truthful answers the target is never eliminated, and no truthful answer about a node in the tree is refused.
 - Every question that `next` proposes has candidates on both sides, can be tested, and has never been skipped.
 - Its cost, counts and likelihoods are the true ones, and no allowed question with candidates on both sides is better value.
+- A tie goes to the question that better divides the number of candidates for its cost, and then to the first in the tree's order.
 - `next` stops asking only when no allowed question separates the candidates, and then it returns all of them.
 
+**Plans**
+- Whatever the answers, a plan's steps ask what a live search would, at the same costs, and end in the same outcome. So they ask only allowed questions with candidates on both sides, and stop only when nothing allowed separates the rest.
+- Following a plan truthfully for any candidate comes to an outcome that holds it.
+- A step only leads to later ones, no step is left over, and there are fewer steps than candidates.
+
+These proofs stop at a plan's `start` and `steps`. proved.stet has the laws that take several calls.
+
 ## What's only tested
-- That every valid tree is accepted, and that a bad one gets the right error.
-- How ties are broken, and the order of the candidates. Searches are compared with a slow, plain model on generated trees.
-- Plans: that they ask what a live search would, and their text and expected cost, which is a float.
-- That calls finish and don't panic. Indexes and sums that aren't proved safe are checked at run time.
+- A plan's expected cost, which is a float. It's compared with exact arithmetic on generated trees, with numbers up to the largest Int.
+- A plan's text. Generated plans with awkward names are read back from it.
+- The tree's order, and so the order of the candidates. In particular, that siblings stay in the order that they were given. Searches and plans are compared with a slow, plain model, on small and large numbers with many ties.
+- The wording of each error.
+- Large trees, which test/large.stet runs and times.
+
+Some indexes and sums are still checked at run time, though they're proved never to fail. To carry that proof into your own program, write `claim never panics` on the function that calls the package. `must not panic` doesn't yet accept a call of `next`, `answer` or `plan`.
