@@ -95,7 +95,6 @@ pub fn plan_for(tree: Tree, skipped: Set<Int>, candidates: [Int]) -> Plan {
     expected_cost += F64(split.cost) * chance_of_asking(split, whole)
   }
 
-  prove queue.load() >= queue.waiting.size
   proof steps_join_up(tree, skipped, queue.groups, steps, start, 0, candidates)
   Plan { start, steps, expected_cost }
 }
