@@ -183,3 +183,14 @@ test "the units of likelihood and cost don't change what a plan asks" (
   expect large.steps.map(step => Step { ..step, cost: 0 })
     == small.steps.map(step => Step { ..step, cost: 0 })
 }
+
+test "a node that's certain to be the target is asked about first" {
+  unlikely = List.filled_by(999, i => node("n{i}", "root", 0))
+  plan = start([node("root", none, 0)] + unlikely + [node("certain", "root", 100)]).plan()
+  expect plan.steps[0].branch == "certain" and plan.expected_cost == 1.0
+}
+
+test "of the two parts under a heading, the likelier is asked about first" {
+  plan = start([node("lamp", none, 0), node("fuse", "lamp", 1), node("bulb", "lamp", 3)]).plan()
+  expect plan.steps[0].branch == "bulb" and plan.expected_cost == 1.25
+}
