@@ -18,6 +18,12 @@ pub fn Split.beats(self, other: Split) -> Bool {
   claim if is_better_value(other.gain(), other.cost, @gain(), @cost) { not result }
   claim result == @worth().outranks(other.worth())
 
+  // Nobody is asked a question when another, which costs no more and divides the likelihood as
+  // well, is expected to leave fewer candidates.
+  claim if @has_same_whole(other) and @cost <= other.cost and @gain() >= other.gain() {
+    if @expected_left() < other.expected_left() { result }
+  }
+
   if (@cost == 0) != (other.cost == 0) { return @cost == 0 }
 
   price = max(@cost, 1)
@@ -47,6 +53,16 @@ fn compare_fractions(a: i128, b: Int, c: i128, d: Int) -> i128 {
 }
 
 pub spec fn Split.gain(self) -> Int { @yes.likelihood * @no.likelihood }
+
+spec fn Split.has_same_whole(self, other: Split) -> Bool {
+  @yes.count + @no.count == other.yes.count + other.no.count
+    and @yes.likelihood + @no.likelihood == other.yes.likelihood + other.no.likelihood
+}
+
+// How many candidates the answer is expected to leave, times their whole likelihood.
+spec fn Split.expected_left(self) -> Int {
+  @yes.likelihood * @yes.count + @no.likelihood * @no.count
+}
 
 // Whether gain / cost is more than other_gain / other_cost, where whatever is free comes first.
 pub spec fn is_better_value(gain: Int, cost: Int, other_gain: Int, other_cost: Int) -> Bool {

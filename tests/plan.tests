@@ -194,3 +194,13 @@ test "of the two parts under a heading, the likelier is asked about first" {
   plan = start([node("lamp", none, 0), node("fuse", "lamp", 1), node("bulb", "lamp", 3)]).plan()
   expect plan.steps[0].branch == "bulb" and plan.expected_cost == 1.25
 }
+
+// No likelihood here is 0, and each is a trillion times what it was, give or take a trace.
+fn with_a_trace_each(nodes: [Node]) -> List<Node> {
+  nodes.map(each => Node { ..each, likelihood: each.likelihood * 1_000_000_000_000 + 1 })
+}
+
+test "a likelihood of 0 is planned for as a very small one would be" (sketch: Sketch) {
+  nodes = sketch.nodes()
+  expect start(nodes).plan().steps == start(with_a_trace_each(nodes)).plan().steps
+}
