@@ -21,6 +21,6 @@
 - A list with several faults is refused for just one of them. The node that a `cycle` error names may be in the circle, or hang below it.
 - Names are compared byte for byte.
 - A question that costs 0 is asked before any that doesn't, and free questions are ranked by `yes × no`.
-- A tie goes to the question that better divides the number of candidates for its cost, and then to the first in tree order.
+- A tie goes to the question that's expected to rule out more candidates for its cost, then to the one that better divides their number for its cost, and then to the first in tree order. So a likelihood of 0 acts as a very small one would.
 - An answer may be about any node, and not only the one that was proposed. One that tells us nothing new is accepted.
 - A plan starts from where its search stands, so its expected cost leaves out what's been spent. If no candidate has any likelihood, that cost treats them as equally likely.

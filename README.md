@@ -74,7 +74,7 @@ Every call finishes without a panic, for any input, unless it runs out of memory
 - An answer keeps exactly the candidates that agree with it. So with truthful answers the target is never eliminated, and no truthful answer about a node in the tree is refused.
 - Every question that `next` proposes has candidates on both sides, can be tested, and has never been skipped.
 - Its cost, counts and likelihoods are the true ones, and no allowed question with candidates on both sides is better value.
-- A tie goes to the question that better divides the number of candidates for its cost, and then to the first in the tree's order.
+- A tie goes to the question that's expected to rule out more candidates for its cost, then to the one that better divides their number for its cost, and then to the first in the tree's order.
 - `next` stops asking only when no allowed question separates the candidates, and then it returns all of them.
 
 **Plans**

@@ -62,7 +62,7 @@ pub fn best_question(tree: Tree, skipped: Set<Int>, candidates: [Int]) -> Choice
 
     split = Split { yes, no, cost }
     proof measure_run(tree, candidates, start, end)
-    prove split.worth() == worth_of(tree, candidates, branch)
+    proof has_its_worth(tree, candidates, Choice { branch, split })
     prove if best is some(leader) {
       leader.split.worth() == worth_of(tree, candidates, leader.branch)
     }
@@ -189,10 +189,12 @@ spec fn worth_of(tree: Tree, candidates: [Int], branch: Int) -> Worth {
 
   claim result.cost >= 0
 
+  yes = on_side(tree, candidates, branch, true)
+  no = on_side(tree, candidates, branch, false)
   Worth {
     gain: gain_of(tree, candidates, branch),
-    spread: on_side(tree, candidates, branch, true).size
-      * on_side(tree, candidates, branch, false).size,
+    ruled_out: likelihood_of(tree, yes) * no.size + likelihood_of(tree, no) * yes.size,
+    spread: yes.size * no.size,
     cost: tree.nodes.get(branch)?.cost else 0,
   }
 }

@@ -11,8 +11,9 @@ pub data Split { yes: Side, no: Side, cost: Amount }
 
 // A question is expected to rule out 2 * yes * no / (yes + no) of the likelihood, and yes + no is
 // the same for every question, so they're ranked by yes * no / cost. Free questions come first, and
-// are ranked by yes * no. Ties go to the one that divides the number of candidates better, which
-// keeps the search short where the likelihoods are all 0.
+// are ranked by yes * no. Ties go to the one that's expected to rule out more candidates for its
+// cost, and then to the one that divides their number better, which keeps the search short where
+// the likelihoods are all 0.
 pub fn Split.beats(self, other: Split) -> Bool {
   claim if is_better_value(@gain(), @cost, other.gain(), other.cost) { result }
   claim if is_better_value(other.gain(), other.cost, @gain(), @cost) { not result }
@@ -22,6 +23,8 @@ pub fn Split.beats(self, other: Split) -> Bool {
   // well, is expected to leave fewer candidates.
   claim if @has_same_whole(other) and @cost <= other.cost and @gain() >= other.gain() {
     if @expected_left() < other.expected_left() { result }
+  } by {
+    if @expected_left() < other.expected_left() { leaving_fewer_wins(self, other) }
   }
 
   if (@cost == 0) != (other.cost == 0) { return @cost == 0 }
@@ -30,10 +33,17 @@ pub fn Split.beats(self, other: Split) -> Bool {
   other_price = max(other.cost, 1)
   order = compare_fractions(@likelihood_product(), price, other.likelihood_product(), other_price)
   if order != 0 { return order > 0 }
+  tie_order = compare_fractions(@cross_product(), price, other.cross_product(), other_price)
+  if tie_order != 0 { return tie_order > 0 }
   compare_fractions(@count_product(), price, other.count_product(), other_price) > 0
 }
 
 fn Split.likelihood_product(self) -> i128 { i128(@yes.likelihood) * @no.likelihood }
+
+// Each answer rules out the candidates on the other side, and is as likely as those on its own.
+fn Split.cross_product(self) -> i128 {
+  i128(@yes.likelihood) * @no.count + i128(@no.likelihood) * @yes.count
+}
 
 fn Split.count_product(self) -> i128 { i128(@yes.count) * @no.count }
 
@@ -71,15 +81,23 @@ pub spec fn is_better_value(gain: Int, cost: Int, other_gain: Int, other_cost: I
 }
 
 // All that a question is ranked by. `gain` is yes * no in likelihoods, and `spread` is in counts.
-pub spec data Worth { gain: Int, spread: Int, cost: Int }
+// `ruled_out` is how many candidates the answer is expected to rule out, times their likelihood.
+pub spec data Worth { gain: Int, ruled_out: Int, spread: Int, cost: Int }
 
 pub spec fn Split.worth(self) -> Worth {
-  Worth { gain: @gain(), spread: @yes.count * @no.count, cost: @cost }
+  Worth {
+    gain: @gain(),
+    ruled_out: @yes.likelihood * @no.count + @no.likelihood * @yes.count,
+    spread: @yes.count * @no.count,
+    cost: @cost,
+  }
 }
 
-// The better value comes first, and then the one that better divides the number of candidates.
+// Of the three measures, the first that doesn't tie for its cost decides.
 pub spec fn Worth.outranks(self, other: Worth) -> Bool {
-  is_better_value(@gain, @cost, other.gain, other.cost)
-    or (not is_better_value(other.gain, other.cost, @gain, @cost)
-      and is_better_value(@spread, @cost, other.spread, other.cost))
+  if is_better_value(@gain, @cost, other.gain, other.cost) { return true }
+  if is_better_value(other.gain, other.cost, @gain, @cost) { return false }
+  if is_better_value(@ruled_out, @cost, other.ruled_out, other.cost) { return true }
+  if is_better_value(other.ruled_out, other.cost, @ruled_out, @cost) { return false }
+  is_better_value(@spread, @cost, other.spread, other.cost)
 }

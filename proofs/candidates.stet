@@ -26,6 +26,12 @@ proof fn measure_run(tree: Tree, candidates: [Int], start: Int, end: Int) {
   prove no == candidates[..start] + candidates[end..]
 }
 
+// A question that has the true numbers is ranked as its branch is.
+proof fn has_its_worth(tree: Tree, candidates: [Int], choice: Choice) {
+  require is_measured(tree, candidates, choice)
+  claim choice.split.worth() == worth_of(tree, candidates, choice.branch)
+}
+
 // A question that outranks the leader is ahead of all that the leader was.
 proof fn takes_the_lead(tree: Tree, candidates: [Int], leader: Int, next: Int) {
   spec ours = worth_of(tree, candidates, next)

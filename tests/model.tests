@@ -42,6 +42,13 @@ fn Model.side(self, branch: Str, answer: Bool) -> Side {
 
 pub fn exact(number: Int) -> big.Integer { big.Integer.from_int(number) }
 
+// How many candidates a question is expected to rule out, times their whole likelihood.
+fn ruled_out(question: Question) -> big.Integer {
+  if_yes = exact(question.yes.likelihood).mul_int(question.no.count)
+  if_no = exact(question.no.likelihood).mul_int(question.yes.count)
+  if_yes.add(if_no)
+}
+
 // The fractions are compared by multiplying them out, in numbers that can't overflow.
 fn is_better(a: Question, b: Question) -> Bool {
   if (a.cost == 0) != (b.cost == 0) { return a.cost == 0 }
@@ -51,6 +58,8 @@ fn is_better(a: Question, b: Question) -> Bool {
     .mul_int(b_cost)
     .compare(exact(b.yes.likelihood).mul_int(b.no.likelihood).mul_int(a_cost))
   if order != 0 { return order > 0 }
+  tie_order = ruled_out(a).mul_int(b_cost).compare(ruled_out(b).mul_int(a_cost))
+  if tie_order != 0 { return tie_order > 0 }
   exact(a.yes.count * a.no.count)
       .mul_int(b_cost)
       .compare(exact(b.yes.count * b.no.count).mul_int(a_cost))

@@ -140,9 +140,13 @@ test "an exact tie between different large numbers goes by the counts, and then 
   b = node("b", "root", 5 * unit, 25 * unit)
   expect proposed(start([root, b, a])) == "a"
 
-  // These are worth the same too, and with equal costs and counts, the first one wins.
+  // These are worth the same too, but the likelier one is expected to rule out more candidates.
   c = node("c", "root", 3 * unit, 7 * unit)
   d = node("d", "root", 7 * unit, 7 * unit)
   bare = node("root", none, 0)
-  expect proposed(start([bare, c, d])) == "c" and proposed(start([bare, d, c])) == "d"
+  expect proposed(start([bare, c, d])) == "d" and proposed(start([bare, d, c])) == "d"
+
+  // Where nothing else differs, the first one wins.
+  twin = Node { ..d, name: "twin" }
+  expect proposed(start([bare, twin, d])) == "twin" and proposed(start([bare, d, twin])) == "d"
 }
