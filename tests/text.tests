@@ -1,7 +1,7 @@
 // Reads a plan's text back as a technician would, to check that it says what the plan does.
 import json
-import locate { Lead, Node, Step }
-import ./samples { LargeSketch, start }
+import locate { Lead, Node, SearchError, Step }
+import ./samples { LargeSketch, node, start }
 
 fn read_lead(text: Str) -> Lead {
   if text.strip_prefix("go to ") is some(number) {
@@ -56,4 +56,14 @@ test "the written plan reads back as the same plan, whatever the names" (
     cost = after(lines[lines.size - 1], "Expected cost: ").to_float() else panic("no expected cost")
     expect (cost - plan.expected_cost).abs() <= 0.005 + plan.expected_cost * 1e-15
   }
+}
+
+test "a name can't break a line, clear the screen or reverse the cost that follows it" {
+  plan = start([node("a", none), node("b\u{2028}\u{9b}2J\u{202e}", "a", 1, 19)]).plan()
+  expect plan.text().lines()[0] == `1. Is it at or under "b\u2028\u009b2J\u202e"? (cost 19)`
+}
+
+test "a name can't add a line to an error" {
+  error = SearchError.unknown_branch("a\"\nb")
+  expect "{error}" == `"a\"\nb" isn't in the tree`
 }
