@@ -1,6 +1,6 @@
 // Reads a plan's text back as a technician would, to check that it says what the plan does.
 import json
-import locate { Lead, Node, SearchError, Step }
+import locate { Lead, Node, Plan, SearchError, Step, TreeError }
 import ./samples { LargeSketch, node, start }
 
 fn read_lead(text: Str) -> Lead {
@@ -66,4 +66,45 @@ test "a name can't break a line, clear the screen or reverse the cost that follo
 test "a name can't add a line to an error" {
   error = SearchError.unknown_branch("a\"\nb")
   expect "{error}" == `"a\"\nb" isn't in the tree`
+}
+
+// Each way that the package has of writing a name, on one line.
+fn lines_about(name: Str) -> List<Text> {
+  tree_errors: List<TreeError> = [
+    :duplicate_name(name),
+    :unknown_parent(name),
+    :second_root(name),
+    :cycle(name),
+    :negative_likelihood(name),
+    :negative_cost(name),
+  ]
+
+  search_errors: List<SearchError> = [:unknown_branch(name), :contradiction(name)]
+  step = Step { branch: name, cost: 1, if_yes: :found(name), if_no: :undecided([name]) }
+  plan = Plan { start: :step(0), steps: [step], expected_cost: 1.0 }.text()
+  tree_errors.map(error => "{error}")
+    + search_errors.map(error => "{error}")
+    + plan.lines().first_items(3).map(line => "{line}")
+}
+
+fn check_is_shown_safely(name: Str) {
+  for line in lines_about(name) {
+    expect not line.char_list().any(char => char.is_unsafe_to_print())
+    opening = line.find('"') else panic("no name in: {line}")
+    closing = line.find_last('"') else panic("no name in: {line}")
+    expect json.decode<Text>(line[opening..closing + 1]) == name
+  }
+}
+
+test "any name is written so that it's safe to print, and reads back" (name: Text) {
+  check_is_shown_safely(name)
+}
+
+test "so is a name that has every character that's unsafe to print" {
+  var name = `"\`
+  for code in 0..=0x10ffff {
+    if Char.of(u32(code)) is some(char) and char.is_unsafe_to_print() { name.push_char(char) }
+  }
+
+  check_is_shown_safely(name)
 }
