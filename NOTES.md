@@ -20,6 +20,7 @@
 - Nodes may be given in any order. "Tree order" is depth first, with siblings in the order that they were given.
 - A list with several faults is refused for just one of them. The node that a `cycle` error names may be in the circle, or hang below it.
 - Names are compared byte for byte.
+- A plan's text and an error write a name as a JSON string, and also escape any character that's unsafe to print, such as a terminal control or a mark that changes the text's direction. Names in results are left as they were given.
 - A question that costs 0 is asked before any that doesn't, and free questions are ranked by `yes × no`.
 - A tie goes to the question that's expected to rule out more candidates for its cost, then to the one that better divides their number for its cost, and then to the first in tree order. So a likelihood of 0 acts as a very small one would.
 - An answer may be about any node, and not only the one that was proposed. One that tells us nothing new is accepted.

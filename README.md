@@ -88,7 +88,7 @@ These proofs stop at a plan's `start` and `steps`. proved.stet has the laws that
 - A plan's expected cost, which is a float. It's compared with exact arithmetic on generated trees, with numbers up to the largest Int.
 - A plan's text. Generated plans with awkward names are read back from it.
 - The tree's order, and so the order of the candidates. In particular, that siblings stay in the order that they were given. Searches and plans are compared with a slow, plain model, on small and large numbers with many ties.
-- The wording of each error.
+- The wording of each error, and that a name in an error or a plan's text is safe to print.
 - Large trees, which test/large.stet runs and times.
 
 Some indexes and sums are still checked at run time, though they're proved never to fail. To carry that proof into your own program, write `claim never panics` on the function that calls the package. `must not panic` doesn't yet accept a call of `next`, `answer` or `plan`.

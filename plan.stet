@@ -5,11 +5,11 @@ must not panic
 
 part proofs/plan
 
-import json
 import ./candidates {
   Choice, are_connected, best_question, is_allowed, is_chosen, is_measured, is_open,
   likelihood_fits, on_side, pruned, sides_add_up,
 }
+import ./quoting { quoted }
 import ./split { Side, Split }
 import ./tree { Tree }
 
@@ -23,14 +23,13 @@ pub data Step { branch: Text, cost: Int, if_yes: Lead, if_no: Lead }
 // ones. The expected cost is the average, by likelihood, of what it costs to reach each candidate.
 pub data Plan { start: Lead, steps: List<Step>, expected_cost: F64 }
 
-// The text numbers the steps from 1. Names are quoted as in JSON, so that a comma or a line break
-// in one can't be misread.
+// The text numbers the steps from 1.
 Plan is Shown {
   fn text(self) -> Text {
     var text = ""
     if @steps.is_empty() { text.add("Nothing to ask: {describe(@start)}\n") }
     for index, step in @steps {
-      text.add("{index + 1}. Is it at or under {json.quote(step.branch)}? (cost {step.cost})\n")
+      text.add("{index + 1}. Is it at or under {quoted(step.branch)}? (cost {step.cost})\n")
       text.add("   yes: {describe(step.if_yes)}\n")
       text.add("   no: {describe(step.if_no)}\n")
     }
@@ -43,8 +42,8 @@ Plan is Shown {
 fn describe(lead: Lead) -> Text {
   match lead {
     :step(index) => "go to {i128(index) + 1}"  // A caller may build a plan with any number here.
-    :found(name) => "it's {json.quote(name)}"
-    :undecided(names) => "it's one of {names.map(name => json.quote(name)).join(", ")}"
+    :found(name) => "it's {quoted(name)}"
+    :undecided(names) => "it's one of {names.map(name => quoted(name)).join(", ")}"
   }
 }
 

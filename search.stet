@@ -3,6 +3,7 @@ import ./candidates {
   Choice, are_connected, best_question, is_chosen, is_measured, on_side, outdoes, pruned,
 }
 import ./plan { Lead, Plan, is_planned, plan_for }
+import ./quoting { quoted }
 import ./split { Amount, Side, Split }
 import ./tree { Tree }
 
@@ -19,8 +20,8 @@ pub type SearchError = unknown_branch(Text) | contradiction(Text)
 SearchError is Shown {
   fn text(self) -> Text {
     match self {
-      :unknown_branch(name) => "\"{name}\" isn't in the tree"
-      :contradiction(name) => "that answer about \"{name}\" would leave no candidates"
+      :unknown_branch(name) => "{quoted(name)} isn't in the tree"
+      :contradiction(name) => "that answer about {quoted(name)} would leave no candidates"
     }
   }
 }

@@ -2,6 +2,7 @@
 part proofs/tree
 
 import ./layout { are_nested, are_parent_rows, branch_ends, depth_first }
+import ./quoting { quoted }
 
 // Likelihoods and costs are whole numbers in any unit, so that questions are compared exactly.
 pub data Node {
@@ -25,12 +26,12 @@ TreeError is Shown {
   fn text(self) -> Text {
     match self {
       :empty => "the tree has no nodes"
-      :duplicate_name(name) => "two nodes are named \"{name}\""
-      :unknown_parent(name) => "the parent of \"{name}\" isn't in the tree"
-      :second_root(name) => "\"{name}\" has no parent, but the tree already has a root"
-      :cycle(name) => "the parents above \"{name}\" go round in a circle"
-      :negative_likelihood(name) => "the likelihood of \"{name}\" is negative"
-      :negative_cost(name) => "the cost of asking about \"{name}\" is negative"
+      :duplicate_name(name) => "two nodes are named {quoted(name)}"
+      :unknown_parent(name) => "the parent of {quoted(name)} isn't in the tree"
+      :second_root(name) => "{quoted(name)} has no parent, but the tree already has a root"
+      :cycle(name) => "the parents above {quoted(name)} go round in a circle"
+      :negative_likelihood(name) => "the likelihood of {quoted(name)} is negative"
+      :negative_cost(name) => "the cost of asking about {quoted(name)} is negative"
       :likelihoods_too_large => "the likelihoods add up to more than {Int.max_value()}"
     }
   }
