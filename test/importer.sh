@@ -1,5 +1,6 @@
 #!/bin/sh
-# Adds the package to a new project, whose program has to be proved never to panic.
+# Adds the package to a new project, whose program makes every call that the package offers, and has
+# to be proved to finish without a panic.
 set -eu
 
 package=$PWD
@@ -11,12 +12,22 @@ stet add "$package" vendor/locate
 
 cat > src/main.stet <<'END'
 must not panic
+must terminate
 
 import vendor/locate { Node, Search, Tree }
 
+pub fn call_everything(nodes: [Node], name: Str, branch: Str) -> Text {
+  tree = Tree.new(nodes)
+  var search = Search.new(tree)
+  search.skip(branch)
+  search.answer(branch, tree.is_under(name, branch))
+  if search.next() is :ask(question) { return question.branch }
+  search.candidates().join(", ") + search.plan().text()
+}
+
 fn main() {
-  tree = Tree.new([Node { name: "lamp", likelihood: 1, cost: 1 }])
-  Console.print(Search.new(tree).plan().text())
+  nodes: List<Node> = [Node { name: "lamp", likelihood: Env.args().size, cost: 1 }]
+  Console.print(call_everything(nodes, "lamp", "lamp") catch error { "{error}" })
 }
 END
 
