@@ -91,4 +91,4 @@ These proofs stop at a plan's `start` and `steps`. proved.stet has the laws that
 - The wording of each error, and that a name in an error or a plan's text is safe to print.
 - Large trees, which test/large.stet runs and times.
 
-Some indexes and sums are still checked at run time, though they're proved never to fail. To carry that proof into your own program, write `claim never panics` on the function that calls the package. `must not panic` doesn't yet accept a call of `next`, `answer` or `plan`.
+Some indexes and sums are still checked at run time, though they're proved never to fail. A program that says `must not panic` and `must terminate` can make every call, which test/importer.sh checks.

@@ -1,6 +1,6 @@
 // Works out every question that a search could ask, and what they're expected to cost.
 
-// locate.stet's line covers this file too, but without this one `stet add` still warns of a guard.
+// locate.stet's line covers this file too, but without this one `stet add` still warns of guards.
 must not panic
 
 part proofs/plan
@@ -101,7 +101,7 @@ pub fn plan_for(tree: Tree, skipped: Set<Int>, candidates: [Int]) -> Plan {
 // Queues the question for these candidates, or returns their outcome if there isn't one.
 fn Queue.lead_to(edit self, tree: Tree, skipped: Set<Int>, take candidates: List<Int>) -> Lead {
   proved require are_connected(tree, candidates) and @is_sound(tree, skipped)
-  proved require @numbered < Int.max_value()
+  require @numbered < Int.max_value()
   claim @is_sound(tree, skipped) and @numbered - @waiting.size == old (@numbered - @waiting.size)
   claim if result is :step(number) {
     number == old @numbered and @numbered == number + 1
@@ -126,8 +126,8 @@ fn Queue.lead_to(edit self, tree: Tree, skipped: Set<Int>, take candidates: List
 
 // If no candidate has any likelihood, they count as equally likely.
 fn chance_of_asking(split: Split, whole: Side) -> F64 {
-  proved require split.yes.count + split.no.count <= Int.max_value()
-  proved require split.yes.likelihood + split.no.likelihood <= Int.max_value()
+  require split.yes.count + split.no.count <= Int.max_value()
+  require split.yes.likelihood + split.no.likelihood <= Int.max_value()
 
   if whole.likelihood == 0 {
     return F64(split.yes.count + split.no.count) / F64(whole.count)
