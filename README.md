@@ -72,6 +72,7 @@ Every call finishes without a panic, for any input, unless it runs out of memory
 
 **Searches**
 - An answer keeps exactly the candidates that agree with it. So with truthful answers the target is never eliminated, and no truthful answer about a node in the tree is refused.
+- An answer or a skip is refused only for an unknown name, or for an answer that would leave no candidates. The error says which, and nothing changes.
 - Every question that `next` proposes has candidates on both sides, can be tested, and has never been skipped.
 - Its cost, counts and likelihoods are the true ones, and no allowed question with candidates on both sides is better value.
 - A tie goes to the question that's expected to rule out more candidates for its cost, then to the one that better divides their number for its cost, and then to the first in the tree's order.

@@ -30,6 +30,7 @@ fn Move.branch(self) -> Str {
 
 // Skips a question, and then makes any moves at all, truthful or not.
 pub fn skip_then_play(edit search: Search, skipped: Str, moves: [(Move, Bool)]) -> Next {
+  claim succeeds == (old search).tree.positions.has(skipped)
   claim if succeeds and result is :ask(question) { question.branch != skipped }
 
   search.skip(skipped)

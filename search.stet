@@ -94,6 +94,7 @@ pub fn Search.answer(edit self, branch: Str, is_under: Bool) fails SearchError {
   claim never panics
   claim succeeds == (@tree.positions.has(branch) and (old self).could_answer(branch, is_under))
   claim if fails { identical(self, old self) }
+  claim if fails error { @is_reason(error, branch) }
   claim identical(@skipped, old @skipped)
   claim if succeeds {
     @remaining == on_side(@tree, old @remaining, @tree.positions[branch], is_under)
@@ -118,6 +119,7 @@ pub fn Search.skip(edit self, branch: Str) fails SearchError {
   claim terminates
   claim never panics
   claim succeeds == @tree.positions.has(branch)
+  claim if fails error { @is_reason(error, branch) }
   claim every name: Text {
     @is_skipped(name) == ((old self).is_skipped(name) or (succeeds and name == branch))
   }
@@ -168,6 +170,14 @@ pub spec fn Search.may_ask(self, branch: Str) -> Bool {
 // Whether this would be the truthful answer for some candidate.
 pub spec fn Search.could_answer(self, branch: Str, is_under: Bool) -> Bool {
   any node in @remaining { @tree.is_under(@tree.nodes[node].name, branch) == is_under }
+}
+
+// Whether an error names the branch, and calls it unknown just when it isn't in the tree.
+pub spec fn Search.is_reason(self, error: SearchError, branch: Str) -> Bool {
+  match error {
+    :unknown_branch(name) => name == branch and not @tree.positions.has(branch)
+    :contradiction(name) => name == branch and @tree.positions.has(branch)
+  }
 }
 
 pub spec fn Search.is_separated_by(self, branch: Str) -> Bool {
