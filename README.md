@@ -69,6 +69,7 @@ Every call finishes without a panic, for any input, unless it runs out of memory
 **Trees**
 - A list is accepted if it's one tree, with distinct names and numbers in range. Any other is refused, with an error that's true of it.
 - A tree holds the nodes that were given, and "under" follows their parents.
+- The tree's order is depth first, with siblings in the order that they were given. Candidates are listed in that order.
 
 **Searches**
 - An answer keeps exactly the candidates that agree with it. So with truthful answers the target is never eliminated, and no truthful answer about a node in the tree is refused.
@@ -88,8 +89,9 @@ These proofs stop at a plan's `start` and `steps`. proved.stet has the laws that
 ## What's only tested
 - A plan's expected cost, which is a float. It's compared with exact arithmetic on generated trees, with numbers up to the largest Int.
 - A plan's text. Generated plans with awkward names are read back from it.
-- The tree's order, and so the order of the candidates. In particular, that siblings stay in the order that they were given. Searches and plans are compared with a slow, plain model, on small and large numbers with many ties.
 - The wording of each error, and that a name in an error or a plan's text is safe to print.
 - Large trees, which test/large.stet runs and times.
+
+Searches and plans are also compared with a slow, plain model, on small and large numbers with many ties.
 
 Some indexes and sums are still checked at run time, though they're proved never to fail. A program that says `must not panic` and `must terminate` can make every call, which test/importer.sh checks.

@@ -14,6 +14,7 @@ pub fn depth_first(above: [Int]) -> Layout {
   claim terminates
   claim never panics
   claim is_laid_out(above, result.rows, result.parents, result.positions)
+  claim keeps_sibling_order(above, result.positions)
   claim result.rows.size <= above.size
   claim every row in 0..above.size {
     if is_reached(above, result.positions, row) { result.positions[row] >= 0 }
@@ -27,6 +28,7 @@ pub fn depth_first(above: [Int]) -> Layout {
     invariant rows.size == position and is_laid_out(above, rows, parents, positions)
     invariant are_pending(above, positions, pending)
     invariant are_deepest_last(above, parents, positions, pending)
+    invariant keeps_sibling_order(above, positions) and are_first_sibling_last(above, pending)
 
     row = pending.pop() else break
     parents.push(if above[row] == -1 { -1 } else { positions[above[row]] })
@@ -129,6 +131,15 @@ pub spec fn is_laid_out(above: [Int], rows: [Int], parents: [Int], positions: [I
     and is_depth_first(parents)
 }
 
+// A row is only placed after the earlier rows that have the same parent.
+pub spec fn keeps_sibling_order(above: [Int], positions: [Int]) -> Bool {
+  positions.size == above.size and every row, at in positions {
+    every earlier in 0..row {
+      if at >= 0 and above[earlier] == above[row] { 0 <= positions[earlier] < at }
+    }
+  }
+}
+
 // The first branch holds every node, and a branch that starts inside another ends inside it.
 pub spec fn are_nested(ends: [Int]) -> Bool {
   ends.size > 0
@@ -184,5 +195,14 @@ spec fn are_deepest_last(above: [Int], parents: [Int], positions: [Int], pending
       and every later, its_parent in parents {
         if later > parent { its_parent >= parent }
       }
+  }
+}
+
+// Of two siblings that are pending, the earlier row is nearer the top of the stack.
+spec fn are_first_sibling_last(above: [Int], pending: [Int]) -> Bool {
+  every at, row in pending {
+    every below in 0..at {
+      if above.get(pending[below]) == above.get(row) { pending[below] > row }
+    }
   }
 }

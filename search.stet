@@ -77,6 +77,8 @@ pub fn Search.next(self) -> Next {
     names.size >= 2 and every name: Text { @is_candidate(name) == names.has(name) }
   }
 
+  claim if result is :undecided(names) { @are_in_tree_order(names) }
+
   if best_question(@tree, @skipped, @remaining) is some(choice) {
     split = choice.split
     branch = @tree.nodes[choice.branch].name
@@ -136,6 +138,7 @@ pub fn Search.candidates(self) -> List<Text> {
   claim never panics
   claim result.size == @remaining.size
   claim every name: Text { result.has(name) == @is_candidate(name) }
+  claim @are_in_tree_order(result)
 
   @remaining.map(node => @tree.nodes[node].name)
 }
@@ -155,6 +158,14 @@ pub fn Search.plan(self) -> Plan {
 
 pub spec fn Search.is_candidate(self, name: Str) -> Bool {
   @tree.positions.get(name) is some(position) and @remaining.has(position)
+}
+
+pub spec fn Search.are_in_tree_order(self, names: [Text]) -> Bool {
+  every at in 1..names.size {
+    @tree.positions.get(names[at - 1]) is some(before)
+      and @tree.positions.get(names[at]) is some(after)
+      and before < after
+  }
 }
 
 pub spec fn Search.is_skipped(self, name: Str) -> Bool {

@@ -82,6 +82,17 @@ pub fn Tree.new(given: [Node]) -> Tree fails TreeError {
     }
   }
 
+  // Siblings stay in the order that they were given.
+  claim if succeeds {
+    every row, node in given {
+      every earlier in 0..row {
+        if given[earlier].parent == node.parent {
+          result.positions[given[earlier].name] < result.positions[node.name]
+        }
+      }
+    }
+  }
+
   check_numbers(given)
   if given.is_empty() { fail TreeError.empty }
   above = parent_rows(given)
