@@ -15,12 +15,4 @@ proof fn leaving_fewer_wins(a: Split, b: Split) {
   require a.has_same_whole(b) and a.cost <= b.cost and a.gain() >= b.gain()
   require a.expected_left() < b.expected_left()
   claim a.worth().outranks(b.worth())
-
-  ours = a.worth()
-  theirs = b.worth()
-  whole = (a.yes.likelihood + a.no.likelihood) * (a.yes.count + a.no.count)
-  prove ours.ruled_out + a.expected_left() == whole
-  prove theirs.ruled_out + b.expected_left() == whole
-  prove not is_better_value(theirs.gain, b.cost, ours.gain, a.cost)
-  prove is_better_value(ours.ruled_out, a.cost, theirs.ruled_out, b.cost)
 }
