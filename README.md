@@ -61,7 +61,7 @@ demo/main.stet asks you about a car that won't start. Build it with `stet build 
 
 The question that's proposed has the highest `yes × no / cost`, where `yes` and `no` are the likelihoods on its two sides. That's the one expected to rule out the most likelihood for its cost. Free questions come first. It looks only one question ahead, so a plan isn't always the cheapest possible.
 
-Each question takes about one pass over the candidates. A chain or a bushy tree of a million nodes is planned in about 2 seconds. If one node has very many children, they can only be ruled out one by one, and the time grows with their square: 10,000 take about a second.
+Each question takes about one pass over the candidates. Where questions divide the candidates fairly evenly, a million nodes are planned in about 2 seconds. Where they rule out only a few at a time, a plan's time grows with the square of the nodes: 10,000 take about a second, and 100,000 take a minute or two. That happens if one node has very many children, and also in a bushy tree where only the leaves can be tested, or where they're free to test.
 
 ## What's proved
 Every call finishes without a panic, for any input, unless it runs out of memory. No proof says how long it takes.
@@ -77,6 +77,7 @@ Every call finishes without a panic, for any input, unless it runs out of memory
 - Every question that `next` proposes has candidates on both sides, can be tested, and has never been skipped.
 - Its cost, counts and likelihoods are the true ones, and no allowed question with candidates on both sides is better value.
 - A tie goes to the question that's expected to rule out more candidates for its cost, then to the one that better divides their number for its cost, and then to the first in the tree's order.
+- In that ranking, a question always loses to one that costs no more, divides the likelihood as well, and is expected to leave fewer candidates.
 - `next` stops asking only when no allowed question separates the candidates, and then it returns all of them.
 
 **Plans**
@@ -90,6 +91,7 @@ These proofs stop at a plan's `start` and `steps`. proved.stet has the laws that
 - A plan's expected cost, which is a float. It's compared with exact arithmetic on generated trees, with numbers up to the largest Int.
 - A plan's text. Generated plans with awkward names are read back from it.
 - The wording of each error, and that a name in an error or a plan's text is safe to print.
+- That a likelihood of 0 is planned for as a very small one would be.
 - Large trees, which test/large.stet runs and times.
 
 Searches and plans are also compared with a slow, plain model, on small and large numbers with many ties.
