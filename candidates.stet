@@ -1,9 +1,7 @@
 // Chooses a question for some candidates, and prunes them by an answer.
 //
-// Candidates are positions in the tree, in rising order. Each answer keeps a whole branch or cuts
-// one off, so they always form one connected piece of the tree. The branches that separate them are
-// therefore just the candidates themselves, apart from the first, which has all the others under
-// it.
+// Candidates are positions in the tree, in rising order, so those in any one branch are a run of
+// the list. A question may be about a node that isn't a candidate itself.
 part proofs/candidates
 
 import ./split { Side, Split, Worth, is_better_value }
@@ -14,7 +12,7 @@ pub data Choice { branch: Int, split: Split }
 // Returns none if no allowed question separates the candidates. Of equally good questions, it
 // returns the first.
 pub fn best_question(tree: Tree, skipped: Set<Int>, candidates: [Int]) -> Choice? {
-  proved require are_connected(tree, candidates)
+  proved require are_candidates(tree, candidates)
   claim terminates
   claim never panics
   claim if result is some(choice) { is_open(tree, skipped, candidates, choice.branch) }
@@ -33,43 +31,35 @@ pub fn best_question(tree: Tree, skipped: Set<Int>, candidates: [Int]) -> Choice
   }
 
   totals = running_totals(tree, candidates)
+  last = candidates[candidates.size - 1]
+
+  // This visits just the branches that have candidates on both sides, from the last to the first.
+  // It climbs from each candidate for as long as that's the first one in the branch.
+  var start = candidates.size - 1, branch = last
   var best: Choice? = none
-  for start in 1..candidates.size {
-    invariant if best is some(leader) { is_open(tree, skipped, candidates, leader.branch) }
-    invariant if best is some(leader) {
-      every at in 1..start {
-        if is_allowed(tree, skipped, candidates[at]) {
-          stays_ahead(tree, candidates, leader.branch, candidates[at])
-        }
+  while start > 0 or not tree.covers(branch, last) {
+    invariant is_first_in(tree, candidates, branch, start)
+    invariant leads_after(tree, skipped, candidates, best, branch)
+    decreases branch
+
+    if tree.nodes[branch].cost is some(cost) and not skipped.has(branch) {
+      end = end_of_branch(tree, candidates, branch, start)
+      yes = Side { count: end - start, likelihood: totals[end] - totals[start] }
+      no = Side {
+        count: candidates.size - yes.count,
+        likelihood: totals[candidates.size] - yes.likelihood,
       }
+
+      split = Split { yes, no, cost }
+      is_beaten = best is some(leader) and leader.split.beats(split)
+      if not is_beaten { best = Choice { branch, split } }
     }
 
-    invariant if best is some(leader) { leader.branch <= candidates[start - 1] }
-    invariant if best is none {
-      every at in 1..start { not is_allowed(tree, skipped, candidates[at]) }
+    branch = tree.parents[branch]
+    if start > 0 and branch <= candidates[start - 1] {
+      start -= 1
+      branch = candidates[start]
     }
-
-    branch = candidates[start]
-    cost = tree.nodes[branch].cost else continue
-    if skipped.has(branch) { continue }
-
-    end = end_of_branch(tree, candidates, start)
-    yes = Side { count: end - start, likelihood: totals[end] - totals[start] }
-    no = Side {
-      count: candidates.size - yes.count,
-      likelihood: totals[candidates.size] - yes.likelihood,
-    }
-
-    split = Split { yes, no, cost }
-    proof measure_run(tree, candidates, start, end)
-    proof has_its_worth(tree, candidates, Choice { branch, split })
-    prove if best is some(leader) {
-      leader.split.worth() == worth_of(tree, candidates, leader.branch)
-    }
-
-    if best is some(leader) and not split.beats(leader.split) { continue }
-    proof if best is some(leader) { takes_the_lead(tree, candidates, leader.branch, branch) }
-    best = Choice { branch, split }
   }
 
   prove if best is some(choice) { is_chosen(tree, skipped, candidates, choice.branch) }
@@ -79,20 +69,20 @@ pub fn best_question(tree: Tree, skipped: Set<Int>, candidates: [Int]) -> Choice
 
 // Returns the candidates that agree with an answer.
 pub fn pruned(tree: Tree, candidates: [Int], branch: Int, is_under: Bool) -> List<Int> {
-  proved require are_connected(tree, candidates) and 0 <= branch < tree.nodes.size
+  proved require are_candidates(tree, candidates) and 0 <= branch < tree.nodes.size
   claim every node in 0..tree.nodes.size {
     result.has(node) == (candidates.has(node) and tree.covers(branch, node) == is_under)
   }
 
   claim result == on_side(tree, candidates, branch, is_under)
-  claim result.is_empty() or are_connected(tree, result)
+  claim result.is_empty() or are_candidates(tree, result)
 
   candidates.filter(node => tree.covers(branch, node) == is_under)
 }
 
 // Item i of the result is the likelihood of the first i candidates.
 fn running_totals(tree: Tree, candidates: [Int]) -> List<Int> {
-  proved require are_connected(tree, candidates)
+  proved require are_candidates(tree, candidates)
   claim result.size == candidates.size + 1
   claim every i in 0..=candidates.size { result[i] == likelihood_of(tree, candidates[..i]) }
 
@@ -107,13 +97,12 @@ fn running_totals(tree: Tree, candidates: [Int]) -> List<Int> {
   totals
 }
 
-// The candidates under candidates[start] are those in start..result.
-fn end_of_branch(tree: Tree, candidates: [Int], start: Int) -> Int {
-  proved require are_connected(tree, candidates) and 0 <= start < candidates.size
-  claim is_run(tree, candidates, start, result)
+// The candidates in a branch are those in start..result.
+fn end_of_branch(tree: Tree, candidates: [Int], branch: Int, start: Int) -> Int {
+  proved require are_candidates(tree, candidates) and is_first_in(tree, candidates, branch, start)
+  claim is_run(tree, candidates, branch, start, result)
 
   proof rises_by_at_least_one(candidates)
-  branch = candidates[start]
   end = tree.ends[branch]
 
   // Most branches are small, and none holds more candidates than it has nodes.
@@ -127,18 +116,12 @@ spec fn is_in_branch(tree: Tree, branch: Int, node: Int) -> Bool {
   branch <= node < (tree.ends.get(branch) else 0)
 }
 
-// The candidates are in rising order and all under the first, with no gaps on the way down to any.
-pub spec fn are_connected(tree: Tree, candidates: [Int]) -> Bool {
+// There's at least one candidate, and they're positions in the tree, in rising order.
+pub spec fn are_candidates(tree: Tree, candidates: [Int]) -> Bool {
   candidates.size > 0
     and (every node in candidates { 0 <= node < tree.nodes.size })
-    and (every i in 0..candidates.size {
+    and every i in 0..candidates.size {
       every j in 0..i { candidates[j] < candidates[i] }
-    })
-    and (every node in candidates { is_in_branch(tree, candidates[0], node) })
-    and every node in candidates {
-      every above in candidates[0]..node {
-        if is_in_branch(tree, above, node) { candidates.has(above) }
-      }
     }
 }
 
@@ -213,9 +196,35 @@ pub spec fn is_chosen(tree: Tree, skipped: Set<Int>, candidates: [Int], branch: 
   }
 }
 
-// Whether the candidates under candidates[start] are just those in start..end.
-spec fn is_run(tree: Tree, candidates: [Int], start: Int, end: Int) -> Bool {
-  0 <= start < end <= candidates.size and every at, node in candidates {
-    is_in_branch(tree, candidates[start], node) == (start <= at < end)
-  }
+// Whether `best` is the best of the open questions that come after a position, if there are any.
+spec fn leads_after(
+  tree: Tree,
+  skipped: Set<Int>,
+  candidates: [Int],
+  best: Choice?,
+  position: Int,
+) -> Bool {
+  (if best is some(leader) {
+    leader.branch > position
+      and is_open(tree, skipped, candidates, leader.branch)
+      and is_measured(tree, candidates, leader)
+  })
+    and every other in position + 1..tree.nodes.size {
+      if is_open(tree, skipped, candidates, other) {
+        best is some(leader) and stays_ahead(tree, candidates, leader.branch, other)
+      }
+    }
+}
+
+// Whether candidates[start] is the first candidate in a branch.
+spec fn is_first_in(tree: Tree, candidates: [Int], branch: Int, start: Int) -> Bool {
+  0 <= start < candidates.size
+    and is_in_branch(tree, branch, candidates[start])
+    and (start == 0 or candidates[start - 1] < branch)
+}
+
+// Whether the candidates in a branch are just those in start..end.
+spec fn is_run(tree: Tree, candidates: [Int], branch: Int, start: Int, end: Int) -> Bool {
+  0 <= start < end <= candidates.size
+    and every at, node in candidates { is_in_branch(tree, branch, node) == (start <= at < end) }
 }

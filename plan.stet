@@ -6,7 +6,7 @@ must not panic
 part proofs/plan
 
 import ./candidates {
-  Choice, are_connected, best_question, is_allowed, is_chosen, is_measured, is_open,
+  Choice, are_candidates, best_question, is_allowed, is_chosen, is_measured, is_open,
   likelihood_fits, on_side, pruned, sides_add_up,
 }
 import ./quoting { quoted }
@@ -57,7 +57,7 @@ type Queue {
 }
 
 pub fn plan_for(tree: Tree, skipped: Set<Int>, candidates: [Int]) -> Plan {
-  proved require are_connected(tree, candidates)
+  proved require are_candidates(tree, candidates)
   claim is_planned(tree, skipped, result.steps, result.start, 0, candidates)
   claim every step in result.steps {
     tree.positions.get(step.branch) is some(branch) and is_allowed(tree, skipped, branch)
@@ -100,7 +100,7 @@ pub fn plan_for(tree: Tree, skipped: Set<Int>, candidates: [Int]) -> Plan {
 
 // Queues the question for these candidates, or returns their outcome if there isn't one.
 fn Queue.lead_to(edit self, tree: Tree, skipped: Set<Int>, take candidates: List<Int>) -> Lead {
-  proved require are_connected(tree, candidates) and @is_sound(tree, skipped)
+  proved require are_candidates(tree, candidates) and @is_sound(tree, skipped)
   require @numbered < Int.max_value()
   claim @is_sound(tree, skipped) and @numbered - @waiting.size == old (@numbered - @waiting.size)
   claim if result is :step(number) {

@@ -1,6 +1,6 @@
 // One search for one unknown node, an answer at a time.
 import ./candidates {
-  Choice, are_connected, best_question, is_chosen, is_measured, on_side, outdoes, pruned,
+  Choice, are_candidates, best_question, is_chosen, is_measured, on_side, outdoes, pruned,
 }
 import ./plan { Lead, Plan, is_planned, plan_for }
 import ./quoting { quoted }
@@ -27,7 +27,7 @@ SearchError is Shown {
 }
 
 pub type Search { pub readonly tree: Tree, remaining: List<Int>, skipped: Set<Int> }
-  claim are_connected(@tree, @remaining)
+  claim are_candidates(@tree, @remaining)
   claim every pub method {
     identical(@tree, old @tree) and every name: Text {
       if (old self).is_skipped(name) { @is_skipped(name) }

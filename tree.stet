@@ -1,7 +1,7 @@
 // Checks the user's nodes, and lays them out so that each branch is a run of positions.
 part proofs/tree
 
-import ./layout { are_nested, are_parent_rows, branch_ends, depth_first }
+import ./layout { are_nested, are_parent_rows, branch_ends, depth_first, is_child }
 import ./quoting { quoted }
 
 // Likelihoods and costs are whole numbers in any unit, so that questions are compared exactly.
@@ -41,9 +41,12 @@ TreeError is Shown {
 pub type Tree {
   internal readonly nodes: List<Node>,
   internal readonly ends: List<Int>,
+  internal readonly parents: List<Int>,  // The root's is -1.
   internal readonly positions: Map<Text, Int>,
 }
   claim @ends.size == @nodes.size and are_nested(@ends)
+  claim @parents.size == @nodes.size
+  claim every at in 1..@parents.size { is_child(@ends, at, @parents[at]) }
   claim is_index_of(@positions, @nodes)
   claim every node in @nodes { node.likelihood >= 0 and (node.cost else 0) >= 0 }
   claim total_likelihood(@nodes) <= Int.max_value()
@@ -114,7 +117,7 @@ pub fn Tree.new(given: [Node]) -> Tree fails TreeError {
     }
   }
 
-  Tree { nodes, ends: branch_ends(order.parents), positions }
+  Tree { nodes, ends: branch_ends(order.parents), parents: order.parents, positions }
 }
 
 // The truthful answer to a question about `branch`, if the target is `name`. A node is under

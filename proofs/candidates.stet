@@ -12,11 +12,11 @@ proof fn rises_by_at_least_one(numbers: [Int]) {
 }
 
 // Both sides of a question can be measured from the running totals at the ends of its run.
-proof fn measure_run(tree: Tree, candidates: [Int], start: Int, end: Int) {
-  require is_run(tree, candidates, start, end)
+proof fn measure_run(tree: Tree, candidates: [Int], branch: Int, start: Int, end: Int) {
+  require is_run(tree, candidates, branch, start, end)
 
-  spec yes = on_side(tree, candidates, candidates[start], true)
-  spec no = on_side(tree, candidates, candidates[start], false)
+  spec yes = on_side(tree, candidates, branch, true)
+  spec no = on_side(tree, candidates, branch, false)
   claim yes.size == end - start and no.size == candidates.size - yes.size
   claim likelihood_of(tree, yes)
     == likelihood_of(tree, candidates[..end]) - likelihood_of(tree, candidates[..start])

@@ -6,7 +6,7 @@ spec fn Queue.is_sound(self, tree: Tree, skipped: Set<Int>) -> Bool {
   @groups.size == @numbered and @waiting.size <= @numbered and every at, next in @waiting {
     next.candidates == @groups[@numbered - @waiting.size + at]
       and next.candidates.size >= 2
-      and are_connected(tree, next.candidates)
+      and are_candidates(tree, next.candidates)
       and is_chosen(tree, skipped, next.candidates, next.choice.branch)
       and is_measured(tree, next.candidates, next.choice)
   }
