@@ -15,13 +15,14 @@ pub type Next =
   | found(Text)
   | undecided(List<Text>)  // No allowed question separates these two or more candidates.
 
-pub type SearchError = unknown_branch(Text) | contradiction(Text)
+pub type SearchError = unknown_branch(Text) | contradiction(Text) | last_candidate(Text)
 
 SearchError is Shown {
   fn text(self) -> Text {
     match self {
       :unknown_branch(name) => "{quoted(name)} isn't in the tree"
       :contradiction(name) => "that answer about {quoted(name)} would leave no candidates"
+      :last_candidate(name) => "{quoted(name)} can't be ruled out, since it's the last candidate"
     }
   }
 }
@@ -132,7 +133,31 @@ pub fn Search.skip(edit self, branch: Str) fails SearchError {
   @skipped.add(position)
 }
 
-// Returns the nodes that agree with every answer so far, in tree order.
+// Records that one node isn't the target. The nodes under it stay, and it may still be asked about.
+// If it isn't a candidate, or the call is refused, nothing changes.
+pub fn Search.rule_out(edit self, name: Str) fails SearchError {
+  claim terminates
+  claim never panics
+  claim succeeds == (@tree.positions.has(name) and not (old self).is_last_candidate(name))
+  claim if fails error {
+    error == if @tree.positions.has(name) { :last_candidate(name) } else { :unknown_branch(name) }
+  }
+
+  claim if fails or not (old self).is_candidate(name) { identical(self, old self) }
+  claim identical(@skipped, old @skipped)
+  claim if succeeds {
+    every other: Text {
+      @is_candidate(other) == ((old self).is_candidate(other) and other != name)
+    }
+  }
+
+  position = @tree.positions.get(name) else fail SearchError.unknown_branch(name)
+  at = @remaining.find(position) else return
+  if @remaining.size == 1 { fail SearchError.last_candidate(name) }
+  @remaining.remove(at)
+}
+
+// Returns the nodes that may still be the target, in tree order.
 pub fn Search.candidates(self) -> List<Text> {
   claim terminates
   claim never panics
@@ -160,6 +185,10 @@ pub spec fn Search.is_candidate(self, name: Str) -> Bool {
   @tree.positions.get(name) is some(position) and @remaining.has(position)
 }
 
+pub spec fn Search.is_last_candidate(self, name: Str) -> Bool {
+  @is_candidate(name) and @remaining.size == 1
+}
+
 pub spec fn Search.are_in_tree_order(self, names: [Text]) -> Bool {
   every at in 1..names.size {
     @tree.positions.get(names[at - 1]) is some(before)
@@ -183,11 +212,13 @@ pub spec fn Search.could_answer(self, branch: Str, is_under: Bool) -> Bool {
   any node in @remaining { @tree.is_under(@tree.nodes[node].name, branch) == is_under }
 }
 
-// Whether an error names the branch, and calls it unknown just when it isn't in the tree.
+// Whether an answer's or a skip's error names the branch, and calls it unknown just when it isn't
+// in the tree.
 pub spec fn Search.is_reason(self, error: SearchError, branch: Str) -> Bool {
   match error {
     :unknown_branch(name) => name == branch and not @tree.positions.has(branch)
     :contradiction(name) => name == branch and @tree.positions.has(branch)
+    :last_candidate(_) => false
   }
 }
 

@@ -20,6 +20,7 @@ pub fn call_everything(nodes: [Node], name: Str, branch: Str) -> Text {
   tree = Tree.new(nodes)
   var search = Search.new(tree)
   search.skip(branch)
+  search.rule_out(name)
   search.answer(branch, tree.is_under(name, branch))
   if search.next() is :ask(question) { return question.branch }
   search.candidates().join(", ") + search.plan().text()

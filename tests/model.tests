@@ -35,6 +35,14 @@ pub fn Model.answer(edit self, branch: Str, answer: Bool) -> Bool {
   true
 }
 
+// Returns false if it's refused.
+pub fn Model.rule_out(edit self, name: Str) -> Bool {
+  kept = @candidates.filter(node => node.name != name)
+  if kept.is_empty() { return false }
+  @candidates = kept
+  true
+}
+
 fn Model.side(self, branch: Str, answer: Bool) -> Side {
   kept = @agreeing(branch, answer)
   Side { count: kept.size, likelihood: kept.sum(node => node.likelihood) }

@@ -28,6 +28,12 @@ test "with no likelihoods to go by, a chain is cut in half each time" {
   expect start(chain).plan().expected_cost == 3.0
 }
 
+test "once all the likelihood is ruled out, the candidates that are left are equally likely" {
+  var search = start([node("a", none, 9), node("b", "a", 0), node("c", "a", 0), node("d", "a", 0)])
+  search.rule_out("a")
+  expect (search.plan().expected_cost - 5.0 / 3.0).abs() < 1e-12
+}
+
 test "the largest likelihoods and costs don't overflow" {
   half = Int.max_value() / 2
   most = Int.max_value()
@@ -91,14 +97,19 @@ fn follow(plan: Plan, take search: Search, nodes: [Node], target: Str) -> Int {
 test "a plan does what a live search does, at the cost that it says" (
   sketch: Sketch,
   skips: List<u8>,
-  ruled_out: u8?,
+  cut_off: u8?,
+  ruled_out: List<u8>,
 ) {
   nodes = sketch.nodes()
   var search = start(nodes)
   for pick in skips.first_items(2) { search.skip(nodes[Int(pick) % nodes.size].name) }
-  if ruled_out is some(pick) {
+  if cut_off is some(pick) {
     branch = nodes[Int(pick) % nodes.size]
     if branch.parent is not none { search.answer(branch.name, false) }
+  }
+
+  for pick in ruled_out {
+    if search.candidates().size > 1 { search.rule_out(nodes[Int(pick) % nodes.size].name) }
   }
 
   plan = search.plan()
@@ -148,6 +159,7 @@ test "a plan with large numbers agrees with the model, and has no spare steps" (
   sketch: LargeSketch,
   skip: u8?,
   answer: (u8, Bool)?,
+  ruled_out: List<u8>,
 ) {
   nodes = sketch.nodes()
   var search = start(nodes), plain = Model.new(nodes)
@@ -160,6 +172,11 @@ test "a plan with large numbers agrees with the model, and has no spare steps" (
   if answer is some((pick, is_under)) {
     branch = nodes[Int(pick) % nodes.size].name
     if plain.answer(branch, is_under) { search.answer(branch, is_under) }
+  }
+
+  for pick in ruled_out {
+    name = nodes[Int(pick) % nodes.size].name
+    if plain.rule_out(name) { search.rule_out(name) }
   }
 
   plan = search.plan()

@@ -65,17 +65,46 @@ test "only a node in the tree can be skipped" {
   expect search.skip("shade") fails :unknown_branch("shade")
 }
 
+test "ruling out a node keeps those under it, and its question" {
+  var search = start(lamp())
+  search.rule_out("supply")
+  expect search.candidates() == ["lamp", "fuse", "cord", "bulb"]
+  yes = Side { count: 2, likelihood: 4 }
+  no = Side { count: 2, likelihood: 5 }
+  expect search.next() == :ask(Question { branch: "supply", cost: 2, yes, no })
+}
+
+test "ruling out a node affects no other search on the tree" {
+  var search = start(lamp())
+  earlier = search
+  search.rule_out("supply")
+  expect earlier.candidates().has("supply") and Search.new(search.tree).candidates().has("supply")
+}
+
+test "an answer that only a ruled-out node agrees with is refused" {
+  var search = start(lamp())
+  search.rule_out("bulb")
+  expect search.answer("bulb", true) fails :contradiction("bulb")
+  expect search.candidates() == ["lamp", "supply", "fuse", "cord"]
+}
+
 fn message(error: SearchError) -> Text { "{error}" }
 
 test message {
   :unknown_branch("shade") => `"shade" isn't in the tree`
   :contradiction("bulb")   => `that answer about "bulb" would leave no candidates`
+  :last_candidate("cord")  => `"cord" can't be ruled out, since it's the last candidate`
 }
 
-test "truthful answers never lose the target" (sketch: Sketch, pick: u8) {
+test "truthful answers never lose the target" (sketch: Sketch, pick: u8, cleared: List<u8>) {
   nodes = sketch.nodes()
   target = nodes[Int(pick) % nodes.size].name
   var search = start(nodes)
+  for other in cleared {
+    name = nodes[Int(other) % nodes.size].name
+    if name != target { search.rule_out(name) }
+  }
+
   while search.next() is :ask(question) {
     before = search.candidates().size
     search.answer(question.branch, model.is_under(nodes, target, question.branch))
@@ -84,7 +113,7 @@ test "truthful answers never lose the target" (sketch: Sketch, pick: u8) {
 }
 
 // A move is about the question that was proposed, or else about the node that its number picks.
-type Move = answer(u8?, Bool) | skip(u8?)
+type Move = answer(u8?, Bool) | skip(u8?) | rule_out(u8?)
 
 fn subject(search: Search, nodes: [Node], pick: u8?) -> Text? {
   if pick is some(number) { nodes[Int(number) % nodes.size].name } else { proposed(search) }
@@ -107,6 +136,14 @@ fn compare_with_model(nodes: [Node], moves: [Move]) {
         branch = subject(search, nodes, pick) else continue
         search.skip(branch)
         plain.skipped.push(branch)
+      }
+      :rule_out(pick) => {
+        name = subject(search, nodes, pick) else continue
+        if plain.rule_out(name) {
+          search.rule_out(name)
+        } else {
+          expect search.rule_out(name) fails :last_candidate(name)
+        }
       }
     }
 

@@ -79,7 +79,11 @@ fn lines_about(name: Str) -> List<Text> {
     :negative_cost(name),
   ]
 
-  search_errors: List<SearchError> = [:unknown_branch(name), :contradiction(name)]
+  search_errors: List<SearchError> = [
+    :unknown_branch(name),
+    :contradiction(name),
+    :last_candidate(name),
+  ]
   step = Step { branch: name, cost: 1, if_yes: :found(name), if_no: :undecided([name]) }
   plan = Plan { start: :step(0), steps: [step], expected_cost: 1.0 }.text()
   tree_errors.map(error => "{error}")
