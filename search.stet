@@ -29,22 +29,24 @@ SearchError is Shown {
 
 pub type Search { pub readonly tree: Tree, remaining: List<Int>, skipped: Set<Int> }
   claim are_candidates(@tree, @remaining)
+  claim every node in @remaining { not @tree.nodes[node].is_heading }
   claim every pub method {
     identical(@tree, old @tree) and every name: Text {
       if (old self).is_skipped(name) { @is_skipped(name) }
     }
   }
 
-// Every node starts as a candidate, even one whose likelihood is 0.
+// Every node but a heading starts as a candidate, even one whose likelihood is 0.
 pub fn Search.new(take tree: Tree) -> Search {
   claim terminates
   claim never panics
   claim identical(result.tree, old tree)
   claim every node in result.tree.nodes {
-    result.is_candidate(node.name) and not result.is_skipped(node.name)
+    result.is_candidate(node.name) == (not node.is_heading) and not result.is_skipped(node.name)
   }
 
-  remaining = List.filled_by(tree.nodes.size, position => position)
+  var remaining = List.filled_by(tree.nodes.size, position => position)
+  remaining.retain(position => not tree.nodes[position].is_heading)
   Search { tree, remaining, skipped: Set() }
 }
 

@@ -7,9 +7,10 @@ import ./quoting { quoted }
 // Likelihoods and costs are whole numbers in any unit, so that questions are compared exactly.
 pub data Node {
   name: Text,
-  parent: Text? = none,  // Only the root has none.
-  likelihood: Int,       // This is for the node itself, and doesn't include those under it.
-  cost: Int?,            // This is none if the branch can't be tested.
+  parent: Text? = none,      // Only the root has none.
+  likelihood: Int,           // This is for the node itself, and doesn't include those under it.
+  cost: Int?,                // This is none if the branch can't be tested.
+  is_heading: Bool = false,  // A heading only groups other nodes, and is never the target.
 }
 
 pub type TreeError =
@@ -21,6 +22,8 @@ pub type TreeError =
   | negative_likelihood(Text)
   | negative_cost(Text)
   | likelihoods_too_large
+  | heading_with_likelihood(Text)
+  | only_headings
 
 TreeError is Shown {
   fn text(self) -> Text {
@@ -33,6 +36,8 @@ TreeError is Shown {
       :negative_likelihood(name) => "the likelihood of {quoted(name)} is negative"
       :negative_cost(name) => "the cost of asking about {quoted(name)} is negative"
       :likelihoods_too_large => "the likelihoods add up to more than {Int.max_value()}"
+      :heading_with_likelihood(name) => "{quoted(name)} is a heading, but its likelihood is above 0"
+      :only_headings => "the tree has only headings"
     }
   }
 }
@@ -50,6 +55,7 @@ pub type Tree {
   claim is_index_of(@positions, @nodes)
   claim every node in @nodes { node.likelihood >= 0 and (node.cost else 0) >= 0 }
   claim total_likelihood(@nodes) <= Int.max_value()
+  claim any node in @nodes { not node.is_heading }
 
 // The nodes may come in any order. Siblings keep the order that they're given in.
 pub fn Tree.new(given: [Node]) -> Tree fails TreeError {
@@ -98,6 +104,7 @@ pub fn Tree.new(given: [Node]) -> Tree fails TreeError {
 
   check_numbers(given)
   if given.is_empty() { fail TreeError.empty }
+  if given.all(node => node.is_heading) { fail TreeError.only_headings }
   above = parent_rows(given)
   order = depth_first(above)
   if order.positions.find(-1) is some(row) {
@@ -141,6 +148,9 @@ fn check_numbers(nodes: [Node]) fails TreeError {
 
   claim if succeeds { total_likelihood(nodes) <= Int.max_value() }
   claim if succeeds { not has_fault(nodes, :likelihoods_too_large) }
+  claim if succeeds {
+    every node in nodes { not node.is_heading or node.likelihood == 0 }
+  }
 
   var total = 0
   for row, node in nodes {
@@ -148,6 +158,7 @@ fn check_numbers(nodes: [Node]) fails TreeError {
 
     if node.likelihood < 0 { fail TreeError.negative_likelihood(node.name) }
     if node.cost is some(cost) and cost < 0 { fail TreeError.negative_cost(node.name) }
+    if node.is_heading and node.likelihood > 0 { fail TreeError.heading_with_likelihood(node.name) }
     total = total.checked_add(node.likelihood) else fail TreeError.likelihoods_too_large
   }
 }
@@ -213,6 +224,10 @@ pub spec fn has_fault(given: [Node], error: TreeError) -> Bool {
     :negative_likelihood(name) => any node in given { node.name == name and node.likelihood < 0 }
     :negative_cost(name) => any node in given { node.name == name and (node.cost else 0) < 0 }
     :likelihoods_too_large => given.sum(node => max(node.likelihood, 0)) > Int.max_value()
+    :heading_with_likelihood(name) => any node in given {
+      node.name == name and node.is_heading and node.likelihood > 0
+    }
+    :only_headings => given.size > 0 and every node in given { node.is_heading }
   }
 }
 

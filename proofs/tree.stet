@@ -72,7 +72,8 @@ proof fn has_no_fault(given: [Node], above: [Int], positions: [Int]) {
   require given.size > 0 and above.size == given.size and positions.size == given.size
   require are_parents_of(above, given) and are_parent_rows(above) and have_distinct_names(given)
   require every node in given { node.likelihood >= 0 and (node.cost else 0) >= 0 }
-  require not has_fault(given, :likelihoods_too_large)
+  require every node in given { not node.is_heading or node.likelihood == 0 }
+  require not has_fault(given, :likelihoods_too_large) and not has_fault(given, :only_headings)
   require every row, at in positions {
     0 <= at < given.size and (above[row] == -1 or positions[above[row]] < at)
   }

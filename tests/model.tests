@@ -18,7 +18,7 @@ pub data Model { nodes: List<Node>, candidates: List<Node>, skipped: List<Text> 
 
 pub fn Model.new(given: [Node]) -> Model {
   nodes = in_tree_order(given, none)
-  Model { nodes, candidates: nodes }
+  Model { nodes, candidates: nodes.filter(node => not node.is_heading) }
 }
 
 pub fn Model.names(self) -> List<Text> { @candidates.map(node => node.name) }
@@ -110,6 +110,7 @@ fn goes_round(nodes: [Node], from: Node) -> Bool {
 pub fn faults(nodes: [Node]) -> List<TreeError> {
   var found = List<TreeError>(), total = exact(0)
   if nodes.is_empty() { found.push(:empty) }
+  if nodes.size > 0 and nodes.count(node => not node.is_heading) == 0 { found.push(:only_headings) }
   for row, node in nodes {
     name = node.name
     earlier = nodes[..row]
@@ -123,6 +124,7 @@ pub fn faults(nodes: [Node]) -> List<TreeError> {
     if goes_round(nodes, node) { found.push(:cycle(name)) }
     if node.likelihood < 0 { found.push(:negative_likelihood(name)) }
     if node.cost is some(cost) and cost < 0 { found.push(:negative_cost(name)) }
+    if node.is_heading and node.likelihood > 0 { found.push(:heading_with_likelihood(name)) }
     total = total.add(exact(max(node.likelihood, 0)))
   }
 

@@ -105,7 +105,9 @@ test "a plan does what a live search does, at the cost that it says" (
   for pick in skips.first_items(2) { search.skip(nodes[Int(pick) % nodes.size].name) }
   if cut_off is some(pick) {
     branch = nodes[Int(pick) % nodes.size]
-    if branch.parent is not none { search.answer(branch.name, false) }
+    if search.candidates().any(name => not model.is_under(nodes, name, branch.name)) {
+      search.answer(branch.name, false)
+    }
   }
 
   for pick in ruled_out {
@@ -207,14 +209,18 @@ test "a node that's certain to be the target is asked about first" {
   expect plan.steps[0].branch == "certain" and plan.expected_cost == 1.0
 }
 
-test "of the two parts under a heading, the likelier is asked about first" {
+test "of the two parts under an impossible node, the likelier is asked about first" {
   plan = start([node("lamp", none, 0), node("fuse", "lamp", 1), node("bulb", "lamp", 3)]).plan()
   expect plan.steps[0].branch == "bulb" and plan.expected_cost == 1.25
 }
 
-// No likelihood here is 0, and each is a trillion times what it was, give or take a trace.
+// No candidate's likelihood here is 0, and each is a trillion times what it was, give or take a
+// trace.
 fn with_a_trace_each(nodes: [Node]) -> List<Node> {
-  nodes.map(each => Node { ..each, likelihood: each.likelihood * 1_000_000_000_000 + 1 })
+  nodes.map(each => Node {
+    ..each,
+    likelihood: if each.is_heading { 0 } else { each.likelihood * 1_000_000_000_000 + 1 },
+  })
 }
 
 test "a likelihood of 0 is planned for as a very small one would be" (sketch: Sketch) {

@@ -6,6 +6,10 @@ pub fn node(name: Str, parent: Str?, likelihood: Int = 1, cost: Int? = 1) -> Nod
   Node { name, parent, likelihood, cost }
 }
 
+pub fn heading(name: Str, parent: Str?, cost: Int? = none) -> Node {
+  Node { name, parent, likelihood: 0, cost, is_heading: true }
+}
+
 pub fn start(nodes: [Node]) -> Search { Search.new(Tree.new(nodes)) }
 
 pub fn lamp() -> List<Node> {
@@ -18,19 +22,29 @@ pub fn lamp() -> List<Node> {
   ]
 }
 
+pub fn pump() -> List<Node> {
+  [heading("pump", none), node("seal", "pump", 9, 5), node("motor", "pump", 1, 60)]
+}
+
 // Few values make for many ties, zeros and free questions.
 pub type Small = Int where 0 <= it <= 4
-pub data Sprout { parent: u8, likelihood: Small, cost: Small? }
+pub data Sprout { parent: u8, likelihood: Small, cost: Small?, is_heading: Bool }
+
+fn Sprout.grown(self, name: Str, parent: Str?) -> Node {
+  if @is_heading { heading(name, parent, @cost) } else { node(name, parent, @likelihood, @cost) }
+}
 
 // Any tree at all, with its nodes in any order.
 pub data Sketch { root: Sprout, others: List<Sprout>, seed: u16 }
 
 pub fn Sketch.nodes(self) -> List<Node> {
-  var nodes: List<Node> = [node("n0", none, @root.likelihood, @root.cost)]
+  var nodes: List<Node> = [@root.grown("n0", none)]
   for sprout in @others {
     parent = Int(sprout.parent) % nodes.size
-    nodes.push(node("n{nodes.size}", "n{parent}", sprout.likelihood, sprout.cost))
+    nodes.push(sprout.grown("n{nodes.size}", "n{parent}"))
   }
+
+  if nodes.all(each => each.is_heading) { nodes[Int(@seed) % nodes.size].is_heading = false }
 
   var rng = random.new(@seed)
   rng.shuffle(edit nodes)
@@ -81,7 +95,10 @@ pub fn LargeSketch.nodes(self) -> List<Node> {
     match tweak {
       :less_likely => picked.likelihood = max(picked.likelihood - 1, 0)
       :cheaper => picked.cost = picked.cost.map(cost => max(cost - 1, 0))
-      :likelihood(amount) => picked.likelihood = min(amount, picked.likelihood + room)
+      :likelihood(amount) => {
+        picked.likelihood = min(amount, picked.likelihood + room)
+        picked.is_heading = false
+      }
       :cost(amount) => picked.cost = amount
     }
   }

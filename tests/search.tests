@@ -98,7 +98,8 @@ test message {
 
 test "truthful answers never lose the target" (sketch: Sketch, pick: u8, cleared: List<u8>) {
   nodes = sketch.nodes()
-  target = nodes[Int(pick) % nodes.size].name
+  parts = nodes.filter(each => not each.is_heading)
+  target = parts[Int(pick) % parts.size].name
   var search = start(nodes)
   for other in cleared {
     name = nodes[Int(other) % nodes.size].name

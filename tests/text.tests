@@ -77,6 +77,7 @@ fn lines_about(name: Str) -> List<Text> {
     :cycle(name),
     :negative_likelihood(name),
     :negative_cost(name),
+    :heading_with_likelihood(name),
   ]
 
   search_errors: List<SearchError> = [

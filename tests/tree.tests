@@ -1,6 +1,6 @@
 import locate { Node, Search, Tree, TreeError }
 import ./model
-import ./samples { LargeSketch, Sketch, node }
+import ./samples { LargeSketch, Sketch, heading, node, pump }
 
 test "a node is under itself and its ancestors, and nothing else" (sketch: Sketch) {
   nodes = sketch.nodes()
@@ -37,6 +37,14 @@ test "numbers are checked as they come in" {
   expect Tree.new([root, node("a", "root", 1)]) fails :likelihoods_too_large
 }
 
+test "a heading can't have a likelihood, and a tree needs a node that isn't a heading" {
+  var nodes = pump()
+  nodes[0].likelihood = 2
+  expect Tree.new(nodes) fails :heading_with_likelihood("pump")
+  expect Tree.new([heading("a", none)]) fails :only_headings
+  expect Tree.new([heading("a", none), heading("b", "a")]) fails :only_headings
+}
+
 // A list is accepted only if it has no fault, and is refused only for one that it has.
 fn compare_with_model(nodes: [Node]) {
   faults = model.faults(nodes)
@@ -71,6 +79,7 @@ type Damage =
   | orphan(Text?)
   | likelihood(Int)
   | cost(Int)
+  | make_heading
 
 type Damages = List<(u8, Damage)> where it.size <= 3
 
@@ -87,6 +96,7 @@ test "a damaged tree is refused for a fault that it has" (sketch: LargeSketch, d
       :orphan(parent) => nodes[row].parent = parent
       :likelihood(likelihood) => nodes[row].likelihood = likelihood
       :cost(cost) => nodes[row].cost = cost
+      :make_heading => nodes[row].is_heading = true
     }
 
     compare_with_model(nodes)
@@ -109,12 +119,14 @@ test "names are compared byte for byte, and may be empty" {
 fn message(error: TreeError) -> Text { "{error}" }
 
 test message {
-  :empty                       => "the tree has no nodes"
-  :duplicate_name("fuse")      => `two nodes are named "fuse"`
-  :unknown_parent("fuse")      => `the parent of "fuse" isn't in the tree`
-  :second_root("fuse")         => `"fuse" has no parent, but the tree already has a root`
-  :cycle("fuse")               => `the parents above "fuse" go round in a circle`
-  :negative_likelihood("fuse") => `the likelihood of "fuse" is negative`
-  :negative_cost("fuse")       => `the cost of asking about "fuse" is negative`
-  :likelihoods_too_large       => "the likelihoods add up to more than 9223372036854775807"
+  :empty                           => "the tree has no nodes"
+  :duplicate_name("fuse")          => `two nodes are named "fuse"`
+  :unknown_parent("fuse")          => `the parent of "fuse" isn't in the tree`
+  :second_root("fuse")             => `"fuse" has no parent, but the tree already has a root`
+  :cycle("fuse")                   => `the parents above "fuse" go round in a circle`
+  :negative_likelihood("fuse")     => `the likelihood of "fuse" is negative`
+  :negative_cost("fuse")           => `the cost of asking about "fuse" is negative`
+  :likelihoods_too_large           => "the likelihoods add up to more than 9223372036854775807"
+  :heading_with_likelihood("pump") => `"pump" is a heading, but its likelihood is above 0`
+  :only_headings                   => "the tree has only headings"
 }

@@ -1,0 +1,117 @@
+// Small machines whose inner nodes only group their parts.
+import locate { Next, Node, Question, Search, Side, Step }
+import ./samples { heading, lamp, node, pump, start }
+
+fn asks(branch: Str, cost: Int, yes: (Int, Int), no: (Int, Int)) -> Next {
+  :ask(Question {
+    branch,
+    cost,
+    yes: Side { count: yes.0, likelihood: yes.1 },
+    no: Side { count: no.0, likelihood: no.1 },
+  })
+}
+
+fn written_cost(search: Search) -> Text { search.plan().expected_cost.to_fixed(2) }
+
+test "once the seal is cleared, the motor is found without a test" {
+  var search = start(pump())
+  expect search.candidates() == ["seal", "motor"]
+  expect search.plan().steps
+    == [Step { branch: "seal", cost: 5, if_yes: :found("seal"), if_no: :found("motor") }]
+  expect written_cost(search) == "5.00"
+
+  search.answer("seal", false)
+  expect search.answer("motor", false) fails :contradiction("motor")
+  expect search.next() == :found("motor")
+}
+
+test "a likelihood of 0 doesn't make a node a heading" {
+  var nodes = pump()
+  nodes[0].is_heading = false
+  expect start(nodes).plan().steps.size == 2 and written_cost(start(nodes)) == "11.00"
+}
+
+fn house(kitchen: Int = 1, kettle: Int = 20, boiler: Int = 8) -> List<Node> {
+  [
+    heading("house", none),
+    heading("kitchen", "house", kitchen),
+    node("boiler", "house", 1, boiler),
+    heading("attic", "house", 0),
+    node("kettle", "kitchen", 3, kettle),
+  ]
+}
+
+test "skipping a question leaves the others that divide the candidates in the same way" {
+  var search = start(house())
+  expect search.next() == asks("kitchen", 1, yes: (1, 3), no: (1, 1))
+  search.skip("kitchen")
+  expect search.next() == asks("boiler", 8, yes: (1, 1), no: (1, 3))
+  search.skip("boiler")
+  expect search.next() == asks("kettle", 20, yes: (1, 3), no: (1, 1))
+  search.skip("kettle")
+  expect search.next() == :undecided(["kettle", "boiler"])
+}
+
+test "the target can't be under a heading that has nothing under it" {
+  var search = start(house())
+  before = search.next()
+  expect search.answer("attic", true) fails :contradiction("attic")
+  search.answer("attic", false)
+  expect search.candidates() == ["kettle", "boiler"] and search.next() == before
+}
+
+test "a heading wins a tie if it's the first in tree order" {
+  expect start(house(4, 4, 4)).next() == asks("kitchen", 4, yes: (1, 3), no: (1, 1))
+}
+
+fn lamp_as_heading() -> List<Node> {
+  lamp().map(each => Node { ..each, is_heading: each.name == "lamp" })
+}
+
+test "a plan still asks about a node that's ruled out, but never finds it" {
+  var search = start(lamp_as_heading())
+  expect written_cost(search) == "4.00"
+  expect search.plan().steps.any(step => step.if_no == :undecided(["supply", "cord"]))
+
+  search.rule_out("supply")
+  expect search.candidates() == ["fuse", "cord", "bulb"]
+  expect search.next() == asks("supply", 2, yes: (2, 4), no: (1, 5))
+  plan = search.plan()
+  expect plan.steps == [
+    Step { branch: "supply", cost: 2, if_yes: :step(1), if_no: :found("bulb") },
+    Step { branch: "fuse", cost: 4, if_yes: :found("fuse"), if_no: :found("cord") },
+  ]
+
+  expect (plan.expected_cost - 34.0 / 9.0).abs() < 1e-12
+  expect plan.text().ends_with("Expected cost: 3.78")
+  expect Search.new(search.tree).candidates() == ["supply", "fuse", "cord", "bulb"]
+}
+
+test "any node in the tree can be ruled out, except for the last candidate" {
+  var search = start(lamp_as_heading())
+  search.rule_out("supply")
+  search.answer("supply", true)
+  for name in ["supply", "lamp", "bulb"] {
+    search.rule_out(name)
+    expect search.candidates() == ["fuse", "cord"]
+  }
+
+  expect search.rule_out("plug") fails :unknown_branch("plug")
+  search.rule_out("fuse")
+  expect search.next() == :found("cord")
+  expect search.rule_out("cord") fails :last_candidate("cord")
+  search.rule_out("fuse")
+  expect search.next() == :found("cord")
+}
+
+test "with no likelihoods to go by, only the candidates are equally likely" {
+  parts = [node("a", "box", 0, 1), node("b", "box", 0, 2), node("c", "box", 0, none)]
+  plan = start([heading("box", none)] + parts).plan()
+  expect plan.steps == [
+    Step { branch: "a", cost: 1, if_yes: :found("a"), if_no: :step(1) },
+    Step { branch: "b", cost: 2, if_yes: :found("b"), if_no: :found("c") },
+  ]
+
+  expect (plan.expected_cost - 7.0 / 3.0).abs() < 1e-12
+  expect plan.text().ends_with("Expected cost: 2.33")
+}
