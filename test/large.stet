@@ -1,7 +1,9 @@
 // Runs large trees of the most awkward shapes through the built package, and prints the times.
-import locate { Node, Search, Tree }
+import locate { Node, Plan, Search, Tree }
 
-type Shape = chain | bushy | star
+// A comb is a chain with one more leaf on each link. A broom is a chain with a bush at its end, and
+// one leaf at its top.
+type Shape = chain | bushy | star | comb | broom
 
 fn nodes_of(shape: Shape, size: Size) -> List<Node> {
   List.filled_by(size, row => {
@@ -9,6 +11,9 @@ fn nodes_of(shape: Shape, size: Size) -> List<Node> {
       :chain => row - 1
       :bushy => (row - 1) / 4
       :star => 0
+      :comb => (row - 1) / 2 * 2
+      :broom if row <= 2 => 0
+      :broom => if row <= size / 2 { row - 1 } else { size / 2 + (row - size / 2 - 1) / 4 }
     }
 
     Node {
@@ -20,30 +25,56 @@ fn nodes_of(shape: Shape, size: Size) -> List<Node> {
   })
 }
 
-fn try_shape(shape: Shape, size: Size) {
-  nodes = nodes_of(shape, size)
+// Every node with children becomes a heading, and all the leaves and questions are made alike.
+fn with_headings(nodes: [Node]) -> List<Node> {
+  parents = Set.of(nodes.filter_map(node => node.parent))
+  nodes.map(node => {
+    is_heading = parents.has(node.name)
+    Node { ..node, is_heading, likelihood: if is_heading { 0 } else { 1 }, cost: 1 }
+  })
+}
+
+fn check_finds_each(plan: Plan, names: [Text]) {
+  var found = Set<Text>()
+  for step in plan.steps {
+    if step.if_yes is :found(name) { found.add(name) }
+    if step.if_no is :found(name) { found.add(name) }
+  }
+
+  if found != Set.of(names) { panic("the plan doesn't find just the candidates") }
+}
+
+fn try_tree(title: Str, nodes: [Node], candidates: Int) {
   began = Clock.monotonic()
   tree = Tree.new(nodes)
   var search = Search.new(tree)
   built = Clock.monotonic()
 
   plan = search.plan()
-  if plan.steps.size != size - 1 { panic("the plan doesn't tell every node apart") }
+  if plan.steps.size != candidates - 1 { panic("the plan doesn't tell every candidate apart") }
   if plan.text().lines().size != 3 * plan.steps.size + 1 { panic("the plan's text is incomplete") }
   planned = Clock.monotonic()
 
-  target = "n{size - 1}"
+  target = "n{nodes.size - 1}"
   while search.next() is :ask(question) {
     search.answer(question.branch, tree.is_under(target, question.branch))
   }
 
   if search.next() != :found(target) { panic("the search missed its target") }
   times = "tree {built - began}, plan {planned - built}, search {Clock.monotonic() - planned}"
-  Console.print("{shape} of {size}: {times}")
+  Console.print("{title} of {nodes.size}: {times}")
+  check_finds_each(plan, nodes.filter(node => not node.is_heading).map(node => node.name))
 }
 
 fn main() {
-  try_shape(:chain, 1_000_000)
-  try_shape(:bushy, 1_000_000)
-  try_shape(:star, 10_000)  // Each question rules out one node, so the work is quadratic.
+  million = 1_000_000
+  try_tree("chain", nodes_of(:chain, million), million)
+  try_tree("bushy", nodes_of(:bushy, million), million)
+
+  // Each question rules out one node, so the work is quadratic.
+  try_tree("star", nodes_of(:star, 10_000), 10_000)
+
+  try_tree("bushy with headings", with_headings(nodes_of(:bushy, million)), 750_000)
+  try_tree("comb with headings", with_headings(nodes_of(:comb, million)), 500_000)
+  try_tree("broom with headings", with_headings(nodes_of(:broom, million)), 375_001)
 }
