@@ -77,7 +77,9 @@ pub fn pruned(tree: Tree, candidates: [Int], branch: Int, is_under: Bool) -> Lis
   claim result == on_side(tree, candidates, branch, is_under)
   claim result.is_empty() or are_candidates(tree, result)
 
-  candidates.filter(node => tree.covers(branch, node) == is_under)
+  start = candidates.partition_point(node => node < branch)
+  end = candidates.partition_point(node => node < tree.ends[branch])
+  if is_under { copy candidates[start..end] } else { candidates[..start] + candidates[end..] }
 }
 
 // Item i of the result is the likelihood of the first i candidates.
@@ -105,8 +107,10 @@ fn end_of_branch(tree: Tree, candidates: [Int], branch: Int, start: Int) -> Int 
   proof rises_by_at_least_one(candidates)
   end = tree.ends[branch]
 
-  // Most branches are small, and none holds more candidates than it has nodes.
+  // No branch holds more candidates than it has nodes. Most hold just that many, and need no
+  // search.
   limit = min(start + (end - branch), candidates.size)
+  if candidates[limit - 1] < end { return limit }
   start + candidates[start..limit].partition_point(node => node < end)
 }
 
