@@ -51,10 +51,19 @@ pub fn best_question(tree: Tree, skipped: Set<Int>, candidates: [Int]) -> Choice
       }
 
       split = Split { yes, no, cost }
+      proof measure_run(tree, candidates, branch, start, end)
+      proof has_its_worth(tree, candidates, Choice { branch, split })
+      proof if best is some(leader) { has_its_worth(tree, candidates, leader) }
+      proof if best is some(leader) and not leader.split.beats(split) {
+        takes_the_lead(tree, candidates, leader.branch, branch)
+      }
+
       is_beaten = best is some(leader) and leader.split.beats(split)
       if not is_beaten { best = Choice { branch, split } }
     }
 
+    prove leads_after(tree, skipped, candidates, best, branch - 1)
+    proof none_between(tree, skipped, candidates, branch, start)
     branch = tree.parents[branch]
     if start > 0 and branch <= candidates[start - 1] {
       start -= 1
@@ -62,6 +71,7 @@ pub fn best_question(tree: Tree, skipped: Set<Int>, candidates: [Int]) -> Choice
     }
   }
 
+  proof none_up_to(tree, skipped, candidates, branch)
   prove if best is some(choice) { is_chosen(tree, skipped, candidates, choice.branch) }
   proof if best is some(choice) { is_not_outdone(tree, skipped, candidates, choice) }
   best
@@ -79,6 +89,7 @@ pub fn pruned(tree: Tree, candidates: [Int], branch: Int, is_under: Bool) -> Lis
 
   start = candidates.partition_point(node => node < branch)
   end = candidates.partition_point(node => node < tree.ends[branch])
+  proof sides_of_run(tree, candidates, branch, start, end)
   if is_under { copy candidates[start..end] } else { candidates[..start] + candidates[end..] }
 }
 
@@ -229,6 +240,6 @@ spec fn is_first_in(tree: Tree, candidates: [Int], branch: Int, start: Int) -> B
 
 // Whether the candidates in a branch are just those in start..end.
 spec fn is_run(tree: Tree, candidates: [Int], branch: Int, start: Int, end: Int) -> Bool {
-  0 <= start < end <= candidates.size
+  0 <= start <= end <= candidates.size
     and every at, node in candidates { is_in_branch(tree, branch, node) == (start <= at < end) }
 }

@@ -2,14 +2,15 @@
 import ./plan { Lead, Plan }
 import ./search { Next, Search }
 
-pub type Move = answer(Text) | skip(Text)
+pub type Move = answer(Text) | skip(Text) | rule_out(Text)
 
-// Makes any moves at all, answering truthfully for the target.
+// Makes any moves at all, answering truthfully for the target, and never ruling it out.
 pub fn play_truthfully(edit search: Search, target: Str, moves: [Move]) {
   proved require search.is_candidate(target)
+  proved require every move in moves { not (move is :rule_out(name) and name == target) }
   claim search.is_candidate(target)
 
-  // No truthful answer is refused.
+  // No truthful move is refused.
   claim if fails {
     any move in moves { not (old search).tree.positions.has(move.branch()) }
   }
@@ -18,13 +19,14 @@ pub fn play_truthfully(edit search: Search, target: Str, moves: [Move]) {
     match move {
       :answer(branch) => search.answer(branch, search.tree.is_under(target, branch))
       :skip(branch) => search.skip(branch)
+      :rule_out(name) => search.rule_out(name)
     }
   }
 }
 
 fn Move.branch(self) -> Str {
   match self {
-    :answer(branch) | :skip(branch) => branch
+    :answer(branch) | :skip(branch) | :rule_out(branch) => branch
   }
 }
 
@@ -34,14 +36,34 @@ pub fn skip_then_play(edit search: Search, skipped: Str, moves: [(Move, Bool)]) 
   claim if succeeds and result is :ask(question) { question.branch != skipped }
 
   search.skip(skipped)
+  play(edit search, moves)
+  search.next()
+}
+
+// Rules out a node, and then makes any moves at all. It's never a candidate again.
+pub fn rule_out_then_play(edit search: Search, name: Str, moves: [(Move, Bool)]) {
+  claim succeeds
+    == ((old search).tree.positions.has(name) and not (old search).is_last_candidate(name))
+  claim if succeeds { not search.is_candidate(name) }
+
+  search.rule_out(name)
+  play(edit search, moves)
+}
+
+// Makes each move, truthful or not, and carries on if it's refused.
+fn play(edit search: Search, moves: [(Move, Bool)]) {
+  claim every name: Text {
+    (if (old search).is_skipped(name) { search.is_skipped(name) })
+      and (if search.is_candidate(name) { (old search).is_candidate(name) })
+  }
+
   for (move, is_under) in moves {
     match move {
       :answer(branch) => search.answer(branch, is_under) catch _ { continue }
       :skip(branch) => search.skip(branch) catch _ { continue }
+      :rule_out(name) => search.rule_out(name) catch _ { continue }
     }
   }
-
-  search.next()
 }
 
 // Gives a plan and a live search the same answers, truthful or not. They always agree on what comes
@@ -88,10 +110,44 @@ pub fn follow_plan(edit search: Search, target: Str) -> Lead {
   lead
 }
 
+// Follows a plan with any answers, truthful or not. It only ever offers the search's candidates.
+pub fn plan_offers_candidates(edit search: Search, answers: [Bool]) -> Lead {
+  claim succeeds and match result {
+    :step(_) => true
+    :found(name) => (old search).is_candidate(name)
+    :undecided(names) => every name in names { (old search).is_candidate(name) }
+  }
+
+  plan = search.plan()
+  var lead = copy plan.start
+  for is_under in answers {
+    invariant search.is_planned_by(plan, lead)
+    invariant every name: Text {
+      if search.is_candidate(name) { (old search).is_candidate(name) }
+    }
+
+    :step(number) = lead else break
+    lead = take_step(edit search, plan, number, is_under)
+  }
+
+  lead
+}
+
 fn says_the_same(search: Search, plan: Plan, lead: Lead) -> Bool {
   claim if search.is_planned_by(plan, lead) { result }
 
-  match search.next() {
+  next = search.next()
+  prove if search.is_planned_by(plan, lead) { (next is :ask(_)) == (lead is :step(_)) }
+  prove if search.is_planned_by(plan, lead) and next is :ask(question) and lead is :step(number) {
+    plan.steps.get(number)?.branch == question.branch
+  }
+
+  prove if search.is_planned_by(plan, lead) and next is :found(name) { lead == :found(name) }
+  prove if search.is_planned_by(plan, lead) and next is :undecided(names) {
+    lead == :undecided(names)
+  }
+
+  match next {
     :ask(question) => lead is :step(number)
       and plan.steps.get(number) is some(step)
       and step.branch == question.branch

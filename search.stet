@@ -32,7 +32,8 @@ pub type Search { pub readonly tree: Tree, remaining: List<Int>, skipped: Set<In
   claim every node in @remaining { not @tree.nodes[node].is_heading }
   claim every pub method {
     identical(@tree, old @tree) and every name: Text {
-      if (old self).is_skipped(name) { @is_skipped(name) }
+      (if (old self).is_skipped(name) { @is_skipped(name) })
+        and (if @is_candidate(name) { (old self).is_candidate(name) })
     }
   }
 
@@ -165,6 +166,10 @@ pub fn Search.candidates(self) -> List<Text> {
   claim never panics
   claim result.size == @remaining.size
   claim every name: Text { result.has(name) == @is_candidate(name) }
+  claim every node in @tree.nodes {
+    if node.is_heading { not result.has(node.name) }
+  }
+
   claim @are_in_tree_order(result)
 
   @remaining.map(node => @tree.nodes[node].name)

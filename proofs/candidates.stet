@@ -11,6 +11,18 @@ proof fn rises_by_at_least_one(numbers: [Int]) {
   }
 }
 
+// A question has its run on one side, and the rest of the candidates on the other.
+proof fn sides_of_run(tree: Tree, candidates: [Int], branch: Int, start: Int, end: Int) {
+  require is_run(tree, candidates, branch, start, end)
+  claim on_side(tree, candidates, branch, true) == candidates[start..end]
+  claim on_side(tree, candidates, branch, false) == candidates[..start] + candidates[end..]
+
+  prove candidates == candidates[..start] + candidates[start..end] + candidates[end..]
+  prove on_side(tree, candidates[..start], branch, false) == candidates[..start]
+  prove on_side(tree, candidates[start..end], branch, false).size == 0
+  prove on_side(tree, candidates[end..], branch, false) == candidates[end..]
+}
+
 // Both sides of a question can be measured from the running totals at the ends of its run.
 proof fn measure_run(tree: Tree, candidates: [Int], branch: Int, start: Int, end: Int) {
   require is_run(tree, candidates, branch, start, end)
@@ -22,8 +34,7 @@ proof fn measure_run(tree: Tree, candidates: [Int], branch: Int, start: Int, end
     == likelihood_of(tree, candidates[..end]) - likelihood_of(tree, candidates[..start])
   claim likelihood_of(tree, no) == likelihood_of(tree, candidates) - likelihood_of(tree, yes)
 
-  prove yes == candidates[start..end]
-  prove no == candidates[..start] + candidates[end..]
+  sides_of_run(tree, candidates, branch, start, end)
 }
 
 // A question that has the true numbers is ranked as its branch is.
@@ -32,16 +43,31 @@ proof fn has_its_worth(tree: Tree, candidates: [Int], choice: Choice) {
   claim choice.split.worth() == worth_of(tree, candidates, choice.branch)
 }
 
-// A question that outranks the leader is ahead of all that the leader was.
+// An earlier question that the leader doesn't outrank is ahead of all that the leader was.
 proof fn takes_the_lead(tree: Tree, candidates: [Int], leader: Int, next: Int) {
   spec ours = worth_of(tree, candidates, next)
   spec beaten = worth_of(tree, candidates, leader)
 
-  require ours.outranks(beaten)
+  require next < leader and not beaten.outranks(ours)
 
   claim every other in 0..tree.nodes.size {
     if stays_ahead(tree, candidates, leader, other) { stays_ahead(tree, candidates, next, other) }
   }
+}
+
+// A branch that comes after both a node's parent and the candidate before it has no candidates.
+proof fn none_between(tree: Tree, skipped: Set<Int>, candidates: [Int], branch: Int, start: Int) {
+  require are_candidates(tree, candidates) and is_first_in(tree, candidates, branch, start)
+  require 0 < branch < tree.nodes.size
+  claim every other in tree.parents[branch] + 1..branch {
+    if start == 0 or candidates[start - 1] < other { not is_open(tree, skipped, candidates, other) }
+  }
+}
+
+// If a branch holds every candidate, then each earlier one holds all of them or none.
+proof fn none_up_to(tree: Tree, skipped: Set<Int>, candidates: [Int], branch: Int) {
+  require 0 <= branch and every node in candidates { is_in_branch(tree, branch, node) }
+  claim every other in 0..=branch { not is_open(tree, skipped, candidates, other) }
 }
 
 // No open question is better value than the chosen one, whatever breaks the ties.
