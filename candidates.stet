@@ -37,11 +37,11 @@ pub fn best_question(tree: Tree, skipped: Set<Int>, candidates: [Int]) -> Choice
   // It climbs from each candidate for as long as that's the first one in the branch.
   var start = candidates.size - 1, branch = last
   var best: Choice? = none
-  while start > 0 or not tree.covers(branch, last) {
-    invariant is_first_in(tree, candidates, branch, start)
+  for visited in 0..last {
+    invariant branch <= last - visited and is_first_in(tree, candidates, branch, start)
     invariant leads_after(tree, skipped, candidates, best, branch)
-    decreases branch
 
+    if start == 0 and tree.covers(branch, last) { break }
     if tree.nodes[branch].cost is some(cost) and not skipped.has(branch) {
       end = end_of_branch(tree, candidates, branch, start)
       yes = Side { count: end - start, likelihood: totals[end] - totals[start] }
