@@ -8,7 +8,7 @@ import vendor/locate { Node, Search, Tree }
 
 fn main() {
   tree = Tree.new([
-    Node { name: "lamp", likelihood: 0, cost: none },
+    Node { name: "lamp", likelihood: 0, cost: none, is_heading: true },
     Node { name: "supply", parent: "lamp", likelihood: 1, cost: 2 },
     Node { name: "fuse", parent: "supply", likelihood: 3, cost: 4 },
     Node { name: "cord", parent: "supply", likelihood: 1, cost: none },  // It can't be tested.
@@ -16,6 +16,7 @@ fn main() {
   ])
 
   var search = Search.new(tree)
+  search.rule_out("supply")  // It's been replaced, though its fuse and cord haven't.
   Console.print(search.plan().text())
   loop {
     match search.next() {
@@ -30,59 +31,62 @@ fn main() {
 ```text
 1. Is it at or under "supply"? (cost 2)
    yes: go to 2
-   no: go to 3
+   no: it's "bulb"
 2. Is it at or under "fuse"? (cost 4)
    yes: it's "fuse"
-   no: it's one of "supply", "cord"
-3. Is it at or under "bulb"? (cost 3)
-   yes: it's "bulb"
-   no: it's "lamp"
-Expected cost: 5.50
-One of: supply, cord
+   no: it's "cord"
+Expected cost: 3.78
+Found: cord
 ```
 
 demo/main.stet asks you about a car that won't start. Build it with `stet build demo/main.stet -o tmp/demo`, and run `tmp/demo`.
 
 ## Using it
 - **Likelihoods and costs** are whole numbers from 0 up, in any unit, so write a probability of 0.035 as 35 in a thousand. The likelihoods have to add up to no more than the largest Int.
-- **A likelihood is for the node itself,** and not for those under it. Any node can be the target, even one with children or a likelihood of 0.
+- **A likelihood is for the node itself,** and not for those under it. Any node but a heading can be the target, even one with children or a likelihood of 0.
+- **A heading only groups other nodes,** and is never a candidate. Mark it with `is_heading: true`, and give it a likelihood of 0. Any node can be one, but a tree needs at least one node that isn't.
+- **Ruling out a node** removes just that candidate from one search. To remove all that's under it too, answer "no" to its question.
+- **A heading or a ruled-out node can still be asked about,** at its own cost. Its question competes with all the others, even those that divide the candidates in the same way.
 - **A cost of `none`** means that the node can't be asked about. The nodes under it still can.
 
 | Call | What it does |
 |-|-|
-| `Tree.new(nodes)` | Fails with a `TreeError` unless the nodes form one tree, with distinct names and numbers in range. |
+| `Tree.new(nodes)` | Fails with a `TreeError` unless the nodes form one tree, with distinct names and numbers in range. It also fails if a heading's likelihood is above 0, or there are only headings. |
 | `tree.is_under(name, branch)` | Says whether a node is the branch or is under it. It's false for an unknown name. |
-| `Search.new(tree)` | Starts with every node as a candidate. To undo a step, keep a copy of the search. |
+| `Search.new(tree)` | Starts with every node but the headings as a candidate. To undo a step, keep a copy of the search. |
 | `search.next()` | Returns `:ask(question)`, `:found(name)` or `:undecided(names)`. A question has its `branch` and `cost`, and the `count` and `likelihood` of the candidates on its `yes` and `no` sides. |
 | `search.answer(branch, is_under)` | Prunes the candidates. It fails, and changes nothing, if the name is unknown or no candidate would be left. |
 | `search.skip(branch)` | Never proposes that question again. It fails if the name is unknown. |
+| `search.rule_out(name)` | Stops one node from being a candidate. It fails, and changes nothing, if the name is unknown or it's the last candidate. It does nothing to a heading or a node that has already gone. |
 | `search.candidates()` | Returns the names that are left. |
 | `search.plan()` | Returns every question from here on, as `start`, `steps` and `expected_cost`. Its `text()` writes them out. |
 
 The question that's proposed has the highest `yes × no / cost`, where `yes` and `no` are the likelihoods on its two sides. That's the one expected to rule out the most likelihood for its cost. Free questions come first. It looks only one question ahead, so a plan isn't always the cheapest possible.
 
-Each question takes about one pass over the candidates. Where questions divide the candidates fairly evenly, a million nodes are planned in about 2 seconds. Where they rule out only a few at a time, a plan's time grows with the square of the nodes: 10,000 take about a second, and 100,000 take a minute or two. That happens if one node has very many children, and also in a bushy tree where only the leaves can be tested, or where they're free to test.
+Each question takes about one pass over the candidates and the branches that separate them. Where questions divide the candidates fairly evenly, a million nodes are planned in about 2 seconds, with or without headings. Where they rule out only a few at a time, a plan's time grows with the square of the nodes: 10,000 take about a second, and 100,000 take a minute or two. That happens if one node has very many children, and also in a bushy tree where only the leaves can be tested, or where they're free to test.
 
 ## What's proved
 Every call finishes without a panic, for any input, unless it runs out of memory. No proof says how long it takes.
 
 **Trees**
-- A list is accepted if it's one tree, with distinct names and numbers in range. Any other is refused, with an error that's true of it.
+- A list is accepted if it's one tree, with distinct names, numbers in range, no heading whose likelihood is above 0, and some node that isn't a heading. Any other is refused, with an error that's true of it.
 - A tree holds the nodes that were given, and "under" follows their parents.
 - The tree's order is depth first, with siblings in the order that they were given. Candidates are listed in that order.
 
 **Searches**
-- An answer keeps exactly the candidates that agree with it. So with truthful answers the target is never eliminated, and no truthful answer about a node in the tree is refused.
-- An answer or a skip is refused only for an unknown name, or for an answer that would leave no candidates. The error says which, and nothing changes.
+- A search starts with just the nodes that aren't headings. A heading is never a candidate, and a node that has gone never comes back.
+- An answer keeps exactly the candidates that agree with it. Ruling out a node removes just that one, and skips no question. If it wasn't a candidate, nothing changes.
+- So if you answer truthfully and never rule out the target, it's never eliminated, and nothing that you say about a node in the tree is refused.
+- An answer, a skip or ruling out is refused only for an unknown name, an answer that would leave no candidates, or ruling out the last candidate. The error says which, and nothing changes.
 - Every question that `next` proposes has candidates on both sides, can be tested, and has never been skipped.
-- Its cost, counts and likelihoods are the true ones, and no allowed question with candidates on both sides is better value.
+- Its cost, counts and likelihoods are the true ones, and cover only the candidates. No allowed question with candidates on both sides is better value, whatever kind of node it's about.
 - A tie goes to the question that's expected to rule out more candidates for its cost, then to the one that better divides their number for its cost, and then to the first in the tree's order.
 - In that ranking, a question always loses to one that costs no more, divides the likelihood as well, and is expected to leave fewer candidates.
-- `next` stops asking only when no allowed question separates the candidates, and then it returns all of them.
+- `next` stops asking only when no allowed question separates the candidates, and then it returns just them.
 
 **Plans**
 - Whatever the answers, a plan's steps ask what a live search would, at the same costs, and end in the same outcome. So they ask only allowed questions with candidates on both sides, and stop only when nothing allowed separates the rest.
-- Following a plan truthfully for any candidate comes to an outcome that holds it.
+- Following a plan truthfully for any candidate comes to an outcome that holds it. Whatever the answers, the outcome holds only the search's candidates, so never a heading or a node that was ruled out.
 - A step only leads to later ones, no step is left over, and there are fewer steps than candidates.
 
 These proofs stop at a plan's `start` and `steps`. proved.stet has the laws that take several calls.
@@ -91,9 +95,10 @@ These proofs stop at a plan's `start` and `steps`. proved.stet has the laws that
 - A plan's expected cost, which is a float. It's compared with exact arithmetic on generated trees, with numbers up to the largest Int.
 - A plan's text. Generated plans with awkward names are read back from it.
 - The wording of each error, and that a name in an error or a plan's text is safe to print.
+- That ruling out a node leaves other searches on the tree alone.
 - That a likelihood of 0 is planned for as a very small one would be.
-- Large trees, which test/large.stet runs and times.
+- Large trees, with and without headings, which test/large.stet runs and times.
 
-Searches and plans are also compared with a slow, plain model, on small and large numbers with many ties.
+Searches and plans are also compared with a slow, plain model, on small and large numbers with many ties, headings and ruled-out nodes.
 
 Some indexes and sums are still checked at run time, though they're proved never to fail. A program that says `must not panic` and `must terminate` can make every call, which test/importer.sh checks.
