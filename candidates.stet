@@ -93,6 +93,12 @@ pub fn pruned(tree: Tree, candidates: [Int], branch: Int, is_under: Bool) -> Lis
   if is_under { copy candidates[start..end] } else { candidates[..start] + candidates[end..] }
 }
 
+// Puts the two sides of a question back together, in order.
+pub fn rejoined(branch: Int, yes: [Int], no: [Int]) -> List<Int> {
+  start = no.partition_point(node => node < branch)
+  no[..start] + yes + no[start..]
+}
+
 // Item i of the result is the likelihood of the first i candidates.
 fn running_totals(tree: Tree, candidates: [Int]) -> List<Int> {
   proved require are_candidates(tree, candidates)

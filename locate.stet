@@ -21,6 +21,7 @@ pub type Search = search.Search
 pub type SearchError = search.SearchError
 pub type Next = search.Next
 pub type Question = search.Question
+pub type Answer = search.Answer
 pub type Side = split.Side
 
 pub type Plan = plan.Plan

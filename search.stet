@@ -1,6 +1,6 @@
 // One search for one unknown node, an answer at a time.
 import ./candidates {
-  Choice, are_candidates, best_question, is_chosen, is_measured, on_side, outdoes, pruned,
+  Choice, are_candidates, best_question, is_chosen, is_measured, on_side, outdoes, pruned, rejoined,
 }
 import ./plan { Lead, Plan, is_planned, plan_for }
 import ./quoting { quoted }
@@ -10,12 +10,15 @@ import ./tree { Tree }
 // "Is the target `branch`, or anywhere under it?" `yes` and `no` are what each answer would leave.
 pub data Question { branch: Text, cost: Amount, yes: Side, no: Side }
 
+// What was said about a branch: `is_under` is true for "yes".
+pub data Answer { branch: Text, is_under: Bool }
+
 pub type Next =
   | ask(Question)
   | found(Text)
   | undecided(List<Text>)  // No allowed question separates these two or more candidates.
 
-pub type SearchError = unknown_branch(Text) | contradiction(Text) | last_candidate(Text)
+pub type SearchError = unknown_branch(Text) | contradiction(Text) | last_candidate(Text) | no_answer
 
 SearchError is Shown {
   fn text(self) -> Text {
@@ -23,17 +26,32 @@ SearchError is Shown {
       :unknown_branch(name) => "{quoted(name)} isn't in the tree"
       :contradiction(name) => "that answer about {quoted(name)} would leave no candidates"
       :last_candidate(name) => "{quoted(name)} can't be ruled out, since it's the last candidate"
+      :no_answer => "there's no answer to take back"
     }
   }
 }
 
-pub type Search { pub readonly tree: Tree, remaining: List<Int>, skipped: Set<Int> }
+// An answer that hasn't been taken back. It keeps just the candidates that it dropped, and not all
+// that there were, so a search holds each node at most once however many answers it's given.
+type Standing { branch: Int, is_under: Bool, dropped: List<Int> }
+
+pub type Search {
+  pub readonly tree: Tree,
+  remaining: List<Int>,
+  skipped: Set<Int>,
+  ruled_out: Set<Int>,
+  answers: List<Standing>,  // The latest is last.
+}
   claim are_candidates(@tree, @remaining)
   claim every node in @remaining { not @tree.nodes[node].is_heading }
   claim every pub method {
     identical(@tree, old @tree) and every name: Text {
-      (if (old self).is_skipped(name) { @is_skipped(name) })
-        and (if @is_candidate(name) { (old self).is_candidate(name) })
+      if (old self).is_skipped(name) { @is_skipped(name) }
+    }
+  }
+  claim every pub method except [take_back] {
+    every name: Text {
+      if @is_candidate(name) { (old self).is_candidate(name) }
     }
   }
 
@@ -48,7 +66,7 @@ pub fn Search.new(take tree: Tree) -> Search {
 
   var remaining = List.filled_by(tree.nodes.size, position => position)
   remaining.retain(position => not tree.nodes[position].is_heading)
-  Search { tree, remaining, skipped: Set() }
+  Search { tree, remaining, skipped: Set(), ruled_out: Set(), answers: [] }
 }
 
 // Returns the best question, or the outcome if there's nothing left to ask.
@@ -116,7 +134,23 @@ pub fn Search.answer(edit self, branch: Str, is_under: Bool) fails SearchError {
   position = @tree.positions.get(branch) else fail SearchError.unknown_branch(branch)
   kept = pruned(@tree, @remaining, position, is_under)
   if kept.is_empty() { fail SearchError.contradiction(branch) }
+  dropped = pruned(@tree, @remaining, position, not is_under)
+  @answers.push(Standing { branch: position, is_under, dropped })
   @remaining = kept
+}
+
+// Undoes the latest answer that hasn't been taken back, and returns it. A question that has been
+// skipped since then stays skipped, and a node that has been ruled out stays out.
+pub fn Search.take_back(edit self) -> ignorable Answer fails SearchError {
+  last = @answers.pop() else fail SearchError.no_answer
+  restored = last.dropped.filter(node => not @ruled_out.has(node))
+  @remaining = if last.is_under {
+    rejoined(last.branch, yes: @remaining, no: restored)
+  } else {
+    rejoined(last.branch, yes: restored, no: @remaining)
+  }
+
+  Answer { branch: @tree.nodes[last.branch].name, is_under: last.is_under }
 }
 
 // Never proposes this question again. Those about branches inside it are still allowed, and so is
@@ -137,7 +171,8 @@ pub fn Search.skip(edit self, branch: Str) fails SearchError {
 }
 
 // Records that one node isn't the target. The nodes under it stay, and it may still be asked about.
-// If it isn't a candidate, or the call is refused, nothing changes.
+// It's recorded even if an answer has dropped the node, since that answer may be taken back. If the
+// call is refused, nothing changes.
 pub fn Search.rule_out(edit self, name: Str) fails SearchError {
   claim terminates
   claim never panics
@@ -146,7 +181,8 @@ pub fn Search.rule_out(edit self, name: Str) fails SearchError {
     error == if @tree.positions.has(name) { :last_candidate(name) } else { :unknown_branch(name) }
   }
 
-  claim if fails or not (old self).is_candidate(name) { identical(self, old self) }
+  claim if fails { identical(self, old self) }
+  claim if not (old self).is_candidate(name) { @remaining == old @remaining }
   claim identical(@skipped, old @skipped)
   claim if succeeds {
     every other: Text {
@@ -155,9 +191,12 @@ pub fn Search.rule_out(edit self, name: Str) fails SearchError {
   }
 
   position = @tree.positions.get(name) else fail SearchError.unknown_branch(name)
-  at = @remaining.find(position) else return
-  if @remaining.size == 1 { fail SearchError.last_candidate(name) }
-  @remaining.remove(at)
+  if @remaining.find(position) is some(at) {
+    if @remaining.size == 1 { fail SearchError.last_candidate(name) }
+    @remaining.remove(at)
+  }
+
+  @ruled_out.add(position)
 }
 
 // Returns the nodes that may still be the target, in tree order.
@@ -225,7 +264,7 @@ pub spec fn Search.is_reason(self, error: SearchError, branch: Str) -> Bool {
   match error {
     :unknown_branch(name) => name == branch and not @tree.positions.has(branch)
     :contradiction(name) => name == branch and @tree.positions.has(branch)
-    :last_candidate(_) => false
+    :last_candidate(_) | :no_answer => false
   }
 }
 

@@ -1,6 +1,6 @@
 // Small machines whose inner nodes only group their parts.
 import locate { Next, Node, Question, Search, Side, Step }
-import ./samples { heading, lamp, node, pump, start }
+import ./samples { heading, lamp_as_heading, node, pump, start }
 
 fn asks(branch: Str, cost: Int, yes: (Int, Int), no: (Int, Int)) -> Next {
   :ask(Question {
@@ -62,10 +62,6 @@ test "the target can't be under a heading that has nothing under it" {
 
 test "a heading wins a tie if it's the first in tree order" {
   expect start(house(4, 4, 4)).next() == asks("kitchen", 4, yes: (1, 3), no: (1, 1))
-}
-
-fn lamp_as_heading() -> List<Node> {
-  lamp().map(each => Node { ..each, is_heading: each.name == "lamp" })
 }
 
 test "a plan still asks about a node that's ruled out, but never finds it" {

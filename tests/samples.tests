@@ -12,6 +12,10 @@ pub fn heading(name: Str, parent: Str?, cost: Int? = none) -> Node {
 
 pub fn start(nodes: [Node]) -> Search { Search.new(Tree.new(nodes)) }
 
+pub fn proposed(search: Search) -> Text? {
+  if search.next() is :ask(question) { question.branch } else { none }
+}
+
 pub fn lamp() -> List<Node> {
   [
     node("lamp", none, 0, none),
@@ -20,6 +24,10 @@ pub fn lamp() -> List<Node> {
     node("cord", "supply", 1, none),
     node("bulb", "lamp", 5, 3),
   ]
+}
+
+pub fn lamp_as_heading() -> List<Node> {
+  lamp().map(each => Node { ..each, is_heading: each.name == "lamp" })
 }
 
 pub fn pump() -> List<Node> {

@@ -1,10 +1,6 @@
 import locate { Node, Question, Search, SearchError, Side }
 import ./model { Model }
-import ./samples { LargeSketch, Sketch, lamp, node, start }
-
-fn proposed(search: Search) -> Text? {
-  if search.next() is :ask(question) { question.branch } else { none }
-}
+import ./samples { LargeSketch, Sketch, lamp, node, proposed, start }
 
 test "answers narrow the search down to one node" {
   var search = start(lamp())
@@ -94,6 +90,7 @@ test message {
   :unknown_branch("shade") => `"shade" isn't in the tree`
   :contradiction("bulb")   => `that answer about "bulb" would leave no candidates`
   :last_candidate("cord")  => `"cord" can't be ruled out, since it's the last candidate`
+  :no_answer               => "there's no answer to take back"
 }
 
 test "truthful answers never lose the target" (sketch: Sketch, pick: u8, cleared: List<u8>) {

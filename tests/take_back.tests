@@ -1,0 +1,117 @@
+// Taking back answers about a lamp.
+import locate { Answer, Question, Side }
+import ./samples { lamp_as_heading, proposed, start }
+
+const all_parts: List<Text> = ["supply", "fuse", "cord", "bulb"]
+
+fn yes_to(branch: Str) -> Answer { Answer { branch, is_under: true } }
+fn no_to(branch: Str) -> Answer { Answer { branch, is_under: false } }
+
+test "a wrong answer is taken back, and the right one is then accepted" {
+  var search = start(lamp_as_heading())
+  plan = search.plan()
+  search.answer("supply", false)
+  expect search.next() == :found("bulb")
+  expect search.answer("supply", true) fails :contradiction("supply")
+
+  expect search.take_back() == no_to("supply")
+  expect search.candidates() == all_parts
+  yes = Side { count: 3, likelihood: 5 }
+  no = Side { count: 1, likelihood: 5 }
+  expect search.next() == :ask(Question { branch: "supply", cost: 2, yes, no })
+  expect search.plan() == plan and plan.steps.size == 2 and plan.expected_cost.to_fixed(2) == "4.00"
+
+  search.answer("supply", true)
+  expect proposed(search) == "fuse"
+}
+
+test "answers are taken back from the last to the first, even once it's undecided" {
+  var search = start(lamp_as_heading())
+  search.answer("supply", true)
+  search.answer("fuse", false)
+  expect search.next() == :undecided(["supply", "cord"])
+
+  expect search.take_back() == no_to("fuse")
+  expect search.candidates() == ["supply", "fuse", "cord"] and proposed(search) == "fuse"
+  expect search.take_back() == yes_to("supply")
+  expect search.candidates() == all_parts
+  expect search.take_back() fails :no_answer
+  expect search.candidates() == all_parts
+}
+
+test "a new search has no answer to take back" {
+  var search = start(lamp_as_heading())
+  expect search.take_back() fails :no_answer
+  expect proposed(search) == "supply"
+}
+
+test "a refused answer doesn't count" {
+  var search = start(lamp_as_heading())
+  search.answer("supply", true)
+  expect search.answer("bulb", true) fails :contradiction("bulb")
+  expect search.answer("plug", false) fails :unknown_branch("plug")
+  expect search.take_back() == yes_to("supply")
+  expect search.take_back() fails :no_answer
+}
+
+test "an answer that told us nothing new counts" {
+  var search = start(lamp_as_heading())
+  search.answer("supply", true)
+  search.answer("bulb", false)
+  expect search.take_back() == no_to("bulb")
+  expect search.candidates() == ["supply", "fuse", "cord"]
+}
+
+test "answers to questions that weren't proposed count, and others can follow a taking back" {
+  var search = start(lamp_as_heading())
+  search.answer("cord", false)
+  search.answer("bulb", false)
+  expect search.candidates() == ["supply", "fuse"]
+  search.take_back()
+  expect search.candidates() == ["supply", "fuse", "bulb"]
+
+  search.answer("fuse", true)
+  expect search.next() == :found("fuse")
+  expect search.take_back() == yes_to("fuse")
+  expect search.take_back() == no_to("cord")
+  expect search.candidates() == all_parts
+}
+
+test "a copy takes back an earlier answer, and the original keeps its own" {
+  var search = start(lamp_as_heading())
+  search.answer("supply", true)
+  var other = copy search
+  expect other.take_back() == yes_to("supply")
+  expect other.candidates() == all_parts and search.candidates() == ["supply", "fuse", "cord"]
+  expect search.take_back() == yes_to("supply")
+}
+
+test "a question that was skipped after an answer stays skipped" {
+  var search = start(lamp_as_heading())
+  search.answer("supply", true)
+  search.skip("supply")
+  expect search.take_back() == yes_to("supply")
+  expect search.candidates() == all_parts and proposed(search) == "bulb"
+  expect search.plan().steps.all(step => step.branch != "supply")
+  expect search.take_back() fails :no_answer
+}
+
+test "a node that was ruled out after an answer stays out, even if that answer had dropped it" {
+  name = each("supply", "fuse", "cord", "bulb")
+  var search = start(lamp_as_heading())
+  search.answer("supply", true)
+  search.rule_out(name)
+  expect search.take_back() == yes_to("supply")
+  expect search.candidates() == all_parts.filter(other => other != name)
+  expect search.take_back() fails :no_answer
+}
+
+test "a refused ruling out doesn't keep the node from coming back later" {
+  var search = start(lamp_as_heading())
+  search.answer("bulb", true)
+  expect search.rule_out("bulb") fails :last_candidate("bulb")
+  search.take_back()
+  search.answer("bulb", false)
+  search.take_back()
+  expect search.candidates() == all_parts
+}
