@@ -1,6 +1,6 @@
 // A slow, plain reading of the spec, which calls none of the package's code.
 import big
-import locate { Next, Node, Question, Side, TreeError }
+import locate { Answer, Next, Node, Question, Side, TreeError }
 
 pub fn is_under(nodes: [Node], name: Str, branch: Str) -> Bool {
   if name == branch { return true }
@@ -14,7 +14,13 @@ fn in_tree_order(nodes: [Node], parent: Str?) -> List<Node> {
     .flat_map(node => [node] + in_tree_order(nodes, node.name))
 }
 
-pub data Model { nodes: List<Node>, candidates: List<Node>, skipped: List<Text> = [] }
+pub data Model {
+  nodes: List<Node>,
+  candidates: List<Node>,
+  skipped: List<Text> = [],
+  ruled_out: List<Text> = [],
+  answers: List<Answer> = [],
+}
 
 pub fn Model.new(given: [Node]) -> Model {
   nodes = in_tree_order(given, none)
@@ -32,7 +38,16 @@ pub fn Model.answer(edit self, branch: Str, answer: Bool) -> Bool {
   kept = @agreeing(branch, answer)
   if kept.is_empty() { return false }
   @candidates = kept
+  @answers.push(Answer { branch, is_under: answer })
   true
+}
+
+// Starts again from the whole tree, with all but the last answer. Returns none if it's refused.
+pub fn Model.take_back(edit self) -> Answer? {
+  last = try @answers.pop()
+  @candidates = @nodes.filter(node => not node.is_heading and not @ruled_out.has(node.name))
+  for answer in @answers { @candidates = @agreeing(answer.branch, answer.is_under) }
+  last
 }
 
 // Returns false if it's refused.
@@ -40,6 +55,7 @@ pub fn Model.rule_out(edit self, name: Str) -> Bool {
   kept = @candidates.filter(node => node.name != name)
   if kept.is_empty() { return false }
   @candidates = kept
+  @ruled_out.push(name)
   true
 }
 

@@ -110,8 +110,26 @@ test "truthful answers never lose the target" (sketch: Sketch, pick: u8, cleared
   }
 }
 
+test "taking back answers retraces the search" (sketch: Sketch, answers: List<(u8, Bool)>) {
+  nodes = sketch.nodes()
+  var search = start(nodes), earlier = List<Search>()
+  for (pick, is_under) in answers {
+    before = search
+    search.answer(nodes[Int(pick) % nodes.size].name, is_under) catch :contradiction(_) { continue }
+    earlier.push(before)
+  }
+
+  for before in reverse earlier {
+    search.take_back()
+    expect search.candidates() == before.candidates()
+    expect search.next() == before.next() and search.plan() == before.plan()
+  }
+
+  expect search.take_back() fails :no_answer
+}
+
 // A move is about the question that was proposed, or else about the node that its number picks.
-type Move = answer(u8?, Bool) | skip(u8?) | rule_out(u8?)
+type Move = answer(u8?, Bool) | skip(u8?) | rule_out(u8?) | take_back
 
 fn subject(search: Search, nodes: [Node], pick: u8?) -> Text? {
   if pick is some(number) { nodes[Int(number) % nodes.size].name } else { proposed(search) }
@@ -143,8 +161,18 @@ fn compare_with_model(nodes: [Node], moves: [Move]) {
           expect search.rule_out(name) fails :last_candidate(name)
         }
       }
+      :take_back => if plain.take_back() is some(answer) {
+        expect search.take_back() == answer
+      } else {
+        expect search.take_back() fails :no_answer
+      }
     }
 
+    expect search.candidates() == plain.names() and search.next() == plain.next()
+  }
+
+  while plain.take_back() is some(answer) {
+    expect search.take_back() == answer
     expect search.candidates() == plain.names() and search.next() == plain.next()
   }
 }
