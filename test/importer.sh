@@ -19,6 +19,8 @@ import vendor/locate { Node, Search, Tree }
 pub fn call_everything(nodes: [Node], name: Str, branch: Str) -> Text {
   tree = Tree.new(nodes)
   var search = Search.new(tree)
+  search.answer(name, false)
+  search.skip(search.take_back().branch)
   search.skip(branch)
   search.rule_out(name)
   search.answer(branch, tree.is_under(name, branch))

@@ -1,5 +1,5 @@
 // Runs large trees of the most awkward shapes through the built package, and prints the times.
-import locate { Node, Plan, Search, Tree }
+import locate { Answer, Node, Plan, Search, Tree }
 
 // A comb is a chain with one more leaf on each link. A broom is a chain with a bush at its end, and
 // one leaf at its top.
@@ -56,14 +56,42 @@ fn try_tree(title: Str, nodes: [Node], candidates: Int) {
   planned = Clock.monotonic()
 
   target = "n{nodes.size - 1}"
+  var answers = 0
   while search.next() is :ask(question) {
     search.answer(question.branch, tree.is_under(target, question.branch))
+    answers += 1
   }
 
   if search.next() != :found(target) { panic("the search missed its target") }
-  times = "tree {built - began}, plan {planned - built}, search {Clock.monotonic() - planned}"
-  Console.print("{title} of {nodes.size}: {times}")
+  searched = Clock.monotonic()
+
+  for _ in 0..answers { search.take_back() }
+  times = "tree {built - began}, plan {planned - built}, search {searched - planned}"
+  Console.print("{title} of {nodes.size}: {times}, back {Clock.monotonic() - searched}")
+  if search.candidates() != Search.new(tree).candidates() { panic("not every candidate came back") }
   check_finds_each(plan, nodes.filter(node => not node.is_heading).map(node => node.name))
+}
+
+// Says "no" to every leaf of a heading but the last, and then takes it all back.
+fn try_many_answers(leaves: Size) {
+  began = Clock.monotonic()
+  names = List.filled_by(leaves, row => "n{row}")
+  top = Node { name: "top", likelihood: 0, cost: none, is_heading: true }
+  nodes = [top] + names.map(name => Node { name, parent: "top", likelihood: 1, cost: 1 })
+  var search = Search.new(Tree.new(nodes))
+
+  denied = names[..leaves - 1]
+  for name in denied { search.answer(name, false) }
+  if search.next() != :found(names[leaves - 1]) { panic("the last leaf wasn't found") }
+
+  for branch in reverse denied {
+    if search.take_back() != (Answer { branch, is_under: false }) {
+      panic("wrong answer taken back")
+    }
+  }
+
+  if search.candidates() != names { panic("the leaves didn't all come back in order") }
+  Console.print("{denied.size} answers given and taken back: {Clock.monotonic() - began}")
 }
 
 fn main() {
@@ -77,4 +105,6 @@ fn main() {
   try_tree("bushy with headings", with_headings(nodes_of(:bushy, million)), 750_000)
   try_tree("comb with headings", with_headings(nodes_of(:comb, million)), 500_000)
   try_tree("broom with headings", with_headings(nodes_of(:broom, million)), 375_001)
+
+  try_many_answers(10_000)
 }
