@@ -94,7 +94,12 @@ pub fn pruned(tree: Tree, candidates: [Int], branch: Int, is_under: Bool) -> Lis
 }
 
 // Puts the two sides of a question back together, in order.
-pub fn rejoined(branch: Int, yes: [Int], no: [Int]) -> List<Int> {
+pub fn rejoined(tree: Tree, branch: Int, yes: [Int], no: [Int]) -> List<Int> {
+  proved require is_side(tree, yes, branch, true) and is_side(tree, no, branch, false)
+  claim result.is_empty() or are_candidates(tree, result)
+  claim result.size == yes.size + no.size
+  claim every node: Int { result.has(node) == (yes.has(node) or no.has(node)) }
+
   start = no.partition_point(node => node < branch)
   no[..start] + yes + no[start..]
 }
@@ -133,7 +138,7 @@ fn end_of_branch(tree: Tree, candidates: [Int], branch: Int, start: Int) -> Int 
 
 // The claims above are written in these terms.
 
-spec fn is_in_branch(tree: Tree, branch: Int, node: Int) -> Bool {
+pub spec fn is_in_branch(tree: Tree, branch: Int, node: Int) -> Bool {
   branch <= node < (tree.ends.get(branch) else 0)
 }
 
@@ -144,6 +149,12 @@ pub spec fn are_candidates(tree: Tree, candidates: [Int]) -> Bool {
     and every i in 0..candidates.size {
       every j in 0..i { candidates[j] < candidates[i] }
     }
+}
+
+// Whether these could be the candidates on one side of a question. There may be none.
+pub spec fn is_side(tree: Tree, nodes: [Int], branch: Int, is_under: Bool) -> Bool {
+  (nodes.size == 0 or are_candidates(tree, nodes))
+    and every node in nodes { is_in_branch(tree, branch, node) == is_under }
 }
 
 pub spec fn is_allowed(tree: Tree, skipped: Set<Int>, branch: Int) -> Bool {

@@ -2,7 +2,7 @@
 import ./plan { Lead, Plan }
 import ./search { Next, Search }
 
-pub type Move = answer(Text) | skip(Text) | rule_out(Text)
+pub type Move = answer(Text) | skip(Text) | rule_out(Text) | take_back
 
 // Makes any moves at all, answering truthfully for the target, and never ruling it out.
 pub fn play_truthfully(edit search: Search, target: Str, moves: [Move]) {
@@ -12,7 +12,9 @@ pub fn play_truthfully(edit search: Search, target: Str, moves: [Move]) {
 
   // No truthful move is refused.
   claim if fails {
-    any move in moves { not (old search).tree.positions.has(move.branch()) }
+    any move in moves {
+      move.branch() is some(branch) and not (old search).tree.positions.has(branch)
+    }
   }
 
   for move in moves {
@@ -20,13 +22,15 @@ pub fn play_truthfully(edit search: Search, target: Str, moves: [Move]) {
       :answer(branch) => search.answer(branch, search.tree.is_under(target, branch))
       :skip(branch) => search.skip(branch)
       :rule_out(name) => search.rule_out(name)
+      :take_back => _ = search.take_back() catch :no_answer { continue }
     }
   }
 }
 
-fn Move.branch(self) -> Str {
+fn Move.branch(self) -> Str? {
   match self {
     :answer(branch) | :skip(branch) | :rule_out(branch) => branch
+    :take_back => none
   }
 }
 
@@ -54,7 +58,7 @@ pub fn rule_out_then_play(edit search: Search, name: Str, moves: [(Move, Bool)])
 fn play(edit search: Search, moves: [(Move, Bool)]) {
   claim every name: Text {
     (if (old search).is_skipped(name) { search.is_skipped(name) })
-      and (if search.is_candidate(name) { (old search).is_candidate(name) })
+      and (if (old search).is_ruled_out(name) { search.is_ruled_out(name) })
   }
 
   for (move, is_under) in moves {
@@ -62,6 +66,7 @@ fn play(edit search: Search, moves: [(Move, Bool)]) {
       :answer(branch) => search.answer(branch, is_under) catch _ { continue }
       :skip(branch) => search.skip(branch) catch _ { continue }
       :rule_out(name) => search.rule_out(name) catch _ { continue }
+      :take_back => _ = search.take_back() catch _ { continue }
     }
   }
 }

@@ -1,6 +1,7 @@
 // One search for one unknown node, an answer at a time.
 import ./candidates {
-  Choice, are_candidates, best_question, is_chosen, is_measured, on_side, outdoes, pruned, rejoined,
+  Choice, are_candidates, best_question, is_chosen, is_in_branch, is_measured, is_side, on_side,
+  outdoes, pruned, rejoined,
 }
 import ./plan { Lead, Plan, is_planned, plan_for }
 import ./quoting { quoted }
@@ -44,11 +45,33 @@ pub type Search {
 }
   claim are_candidates(@tree, @remaining)
   claim every node in @remaining { not @tree.nodes[node].is_heading }
-  claim every pub method {
-    identical(@tree, old @tree) and every name: Text {
-      if (old self).is_skipped(name) { @is_skipped(name) }
+  claim every answer in @answers {
+    0 <= answer.branch < @tree.nodes.size
+      and is_side(@tree, answer.dropped, answer.branch, not answer.is_under)
+  }
+
+  // The candidates are just the nodes that pass every answer. Each answer holds those that it was
+  // the first to drop, and perhaps some that have been ruled out since.
+  claim every node in 0..@tree.nodes.size {
+    @remaining.has(node) == passes(@tree, @ruled_out, @answers, @answers.size, node)
+  }
+
+  claim every number, answer in @answers {
+    every node in 0..@tree.nodes.size {
+      (answer.dropped.has(node) and not @ruled_out.has(node))
+        == (passes(@tree, @ruled_out, @answers, number, node)
+          and is_in_branch(@tree, answer.branch, node) != answer.is_under)
     }
   }
+
+  claim every pub method {
+    identical(@tree, old @tree) and every name: Text {
+      (if (old self).is_skipped(name) { @is_skipped(name) })
+        and (if (old self).is_ruled_out(name) { @is_ruled_out(name) })
+    }
+  }
+  claim every pub method except [rule_out] { identical(@ruled_out, old @ruled_out) }
+  claim every pub method except [answer, take_back] { @standing() == (old self).standing() }
   claim every pub method except [take_back] {
     every name: Text {
       if @is_candidate(name) { (old self).is_candidate(name) }
@@ -63,6 +86,8 @@ pub fn Search.new(take tree: Tree) -> Search {
   claim every node in result.tree.nodes {
     result.is_candidate(node.name) == (not node.is_heading) and not result.is_skipped(node.name)
   }
+
+  claim result.standing().size == 0 and every name: Text { not result.is_ruled_out(name) }
 
   var remaining = List.filled_by(tree.nodes.size, position => position)
   remaining.retain(position => not tree.nodes[position].is_heading)
@@ -121,6 +146,10 @@ pub fn Search.answer(edit self, branch: Str, is_under: Bool) fails SearchError {
   claim if fails error { @is_reason(error, branch) }
   claim identical(@skipped, old @skipped)
   claim if succeeds {
+    @standing() == (old self).standing() + [Answer { branch, is_under }]
+  }
+
+  claim if succeeds {
     @remaining == on_side(@tree, old @remaining, @tree.positions[branch], is_under)
   }
 
@@ -142,12 +171,25 @@ pub fn Search.answer(edit self, branch: Str, is_under: Bool) fails SearchError {
 // Undoes the latest answer that hasn't been taken back, and returns it. A question that has been
 // skipped since then stays skipped, and a node that has been ruled out stays out.
 pub fn Search.take_back(edit self) -> ignorable Answer fails SearchError {
+  claim terminates
+  claim never panics
+  claim succeeds == ((old self).standing().size > 0)
+  claim if fails error { error == :no_answer and identical(self, old self) }
+  claim if succeeds { (old self).standing() == @standing() + [result] }
+  claim identical(@skipped, old @skipped)
+  claim every name: Text { @is_candidate(name) == @is_possible(name) }
+
+  // Taking back an answer never loses a candidate.
+  claim every name: Text {
+    if (old self).is_candidate(name) { @is_candidate(name) }
+  }
+
   last = @answers.pop() else fail SearchError.no_answer
   restored = last.dropped.filter(node => not @ruled_out.has(node))
   @remaining = if last.is_under {
-    rejoined(last.branch, yes: @remaining, no: restored)
+    rejoined(@tree, last.branch, yes: @remaining, no: restored)
   } else {
-    rejoined(last.branch, yes: restored, no: @remaining)
+    rejoined(@tree, last.branch, yes: restored, no: @remaining)
   }
 
   Answer { branch: @tree.nodes[last.branch].name, is_under: last.is_under }
@@ -190,6 +232,10 @@ pub fn Search.rule_out(edit self, name: Str) fails SearchError {
     }
   }
 
+  claim every other: Text {
+    @is_ruled_out(other) == ((old self).is_ruled_out(other) or (succeeds and other == name))
+  }
+
   position = @tree.positions.get(name) else fail SearchError.unknown_branch(name)
   if @remaining.find(position) is some(at) {
     if @remaining.size == 1 { fail SearchError.last_candidate(name) }
@@ -205,6 +251,7 @@ pub fn Search.candidates(self) -> List<Text> {
   claim never panics
   claim result.size == @remaining.size
   claim every name: Text { result.has(name) == @is_candidate(name) }
+  claim every name: Text { result.has(name) == @is_possible(name) }
   claim every node in @tree.nodes {
     if node.is_heading { not result.has(node.name) }
   }
@@ -229,6 +276,38 @@ pub fn Search.plan(self) -> Plan {
 
 pub spec fn Search.is_candidate(self, name: Str) -> Bool {
   @tree.positions.get(name) is some(position) and @remaining.has(position)
+}
+
+// The answers that were accepted and haven't been taken back, from the first to the last.
+pub spec fn Search.standing(self) -> [Answer] {
+  @answers.map(each => Answer { branch: @tree.nodes[each.branch].name, is_under: each.is_under })
+}
+
+pub spec fn Search.is_ruled_out(self, name: Str) -> Bool {
+  @tree.positions.get(name) is some(position) and @ruled_out.has(position)
+}
+
+// Whether a node could be the target, going only by what has been said and not taken back.
+pub spec fn Search.is_possible(self, name: Str) -> Bool {
+  @tree.positions.get(name) is some(position)
+    and not @tree.nodes[position].is_heading
+    and not @is_ruled_out(name)
+    and every answer in @standing() { @tree.is_under(name, answer.branch) == answer.is_under }
+}
+
+// Whether a node isn't a heading or ruled out, and agrees with the first `count` answers.
+spec fn passes(
+  tree: Tree,
+  ruled_out: Set<Int>,
+  answers: [Standing],
+  count: Int,
+  node: Int,
+) -> Bool {
+  tree.nodes.get(node)?.is_heading == false
+    and not ruled_out.has(node)
+    and every number, answer in answers {
+      if number < count { is_in_branch(tree, answer.branch, node) == answer.is_under }
+    }
 }
 
 pub spec fn Search.is_last_candidate(self, name: Str) -> Bool {
