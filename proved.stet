@@ -1,6 +1,6 @@
 // Laws about several calls. This file is only here for its proofs, and users can't import it.
 import ./plan { Lead, Plan }
-import ./search { Next, Search }
+import ./search { Answer, Next, Search }
 
 pub type Move = answer(Text) | skip(Text) | rule_out(Text) | take_back
 
@@ -52,6 +52,33 @@ pub fn rule_out_then_play(edit search: Search, name: Str, moves: [(Move, Bool)])
 
   search.rule_out(name)
   play(edit search, moves)
+}
+
+// Gives any answers at all, and takes back one of them at each `none`. Once the rest are taken back
+// too, the search is just as it was, and so has the same candidates, question and plan.
+pub fn answer_then_take_back(edit search: Search, answers: [Answer?]) {
+  claim succeeds and identical(search, old search)
+
+  var given = 0
+  for at, move in answers {
+    invariant 0 <= given <= at and search.is_ahead_of(old search, given)
+
+    if move is some(answer) {
+      search.answer(answer.branch, answer.is_under) catch _ { continue }
+      given += 1
+    } else if given > 0 {
+      search.take_back()
+      given -= 1
+    }
+  }
+
+  for done in 0..given {
+    invariant search.is_ahead_of(old search, given - done)
+
+    search.take_back()
+  }
+
+  proof search.is_the_same_as(old search)
 }
 
 // Makes each move, truthful or not, and carries on if it's refused.

@@ -1,4 +1,6 @@
 // One search for one unknown node, an answer at a time.
+part proofs/search
+
 import ./candidates {
   Choice, are_candidates, best_question, is_chosen, is_in_branch, is_measured, is_side, on_side,
   outdoes, pruned, rejoined,
@@ -293,6 +295,15 @@ pub spec fn Search.is_possible(self, name: Str) -> Bool {
     and not @tree.nodes[position].is_heading
     and not @is_ruled_out(name)
     and every answer in @standing() { @tree.is_under(name, answer.branch) == answer.is_under }
+}
+
+// Whether this search has been told just what an earlier one had, and then `count` more answers.
+pub spec fn Search.is_ahead_of(self, earlier: Search, count: Int) -> Bool {
+  identical(@tree, earlier.tree)
+    and identical(@skipped, earlier.skipped)
+    and identical(@ruled_out, earlier.ruled_out)
+    and @answers.size == earlier.answers.size + count
+    and earlier.answers.is_prefix_of(@answers)
 }
 
 // Whether a node isn't a heading or ruled out, and agrees with the first `count` answers.
