@@ -6,7 +6,5 @@ pub proof fn Search.is_the_same_as(self, earlier: Search) {
   require @is_ahead_of(earlier, 0)
   claim identical(self, earlier)
 
-  prove identical(@answers, earlier.answers)
-
   same_members_sorted(@remaining, earlier.remaining, (a, b) => a < b)
 }
