@@ -16,6 +16,10 @@ fn main() {
   ])
 
   var search = Search.new(tree)
+  search.answer("supply", false)  // A misread meter, which leaves only the bulb.
+  slip = search.take_back()
+  Console.print("Taken back: {if slip.is_under { "yes" } else { "no" }} to {slip.branch}")
+
   search.rule_out("supply")  // It's been replaced, though its fuse and cord haven't.
   Console.print(search.plan().text())
   loop {
@@ -29,6 +33,7 @@ fn main() {
 }
 ```
 ```text
+Taken back: no to supply
 1. Is it at or under "supply"? (cost 2)
    yes: go to 2
    no: it's "bulb"
@@ -46,6 +51,8 @@ demo/main.stet asks you about a car that won't start. Build it with `stet build 
 - **A likelihood is for the node itself,** and not for those under it. Any node but a heading can be the target, even one with children or a likelihood of 0.
 - **A heading only groups other nodes,** and is never a candidate. Mark it with `is_heading: true`, and give it a likelihood of 0. Any node can be one, but a tree needs at least one node that isn't.
 - **Ruling out a node** removes just that candidate from one search. To remove all that's under it too, answer "no" to its question.
+- **Taking back an answer** returns the search to where it stood just before that answer. Do it again to go further back, even once there's an outcome. Every accepted answer counts, and a copy of a search can take back those given before it was copied.
+- **Skips and ruling out are never taken back,** even if they came after the answer. To be able to undo one, keep a copy of the search.
 - **A heading or a ruled-out node can still be asked about,** at its own cost. Its question competes with all the others, even those that divide the candidates in the same way.
 - **A cost of `none`** means that the node can't be asked about. The nodes under it still can.
 
@@ -53,17 +60,18 @@ demo/main.stet asks you about a car that won't start. Build it with `stet build 
 |-|-|
 | `Tree.new(nodes)` | Fails with a `TreeError` unless the nodes form one tree, with distinct names and numbers in range. It also fails if a heading's likelihood is above 0, or there are only headings. |
 | `tree.is_under(name, branch)` | Says whether a node is the branch or is under it. It's false for an unknown name. |
-| `Search.new(tree)` | Starts with every node but the headings as a candidate. To undo a step, keep a copy of the search. |
+| `Search.new(tree)` | Starts with every node but the headings as a candidate. |
 | `search.next()` | Returns `:ask(question)`, `:found(name)` or `:undecided(names)`. A question has its `branch` and `cost`, and the `count` and `likelihood` of the candidates on its `yes` and `no` sides. |
 | `search.answer(branch, is_under)` | Prunes the candidates. It fails, and changes nothing, if the name is unknown or no candidate would be left. |
+| `search.take_back()` | Undoes the last answer that hasn't been taken back, and returns it as an `Answer`, with its `branch` and `is_under`. It fails with `no_answer`, and changes nothing, if there isn't one. |
 | `search.skip(branch)` | Never proposes that question again. It fails if the name is unknown. |
-| `search.rule_out(name)` | Stops one node from being a candidate. It fails, and changes nothing, if the name is unknown or it's the last candidate. It does nothing to a heading or a node that has already gone. |
+| `search.rule_out(name)` | Stops one node from being a candidate. It fails, and changes nothing, if the name is unknown or it's the last candidate. It does nothing to a heading. A node that an answer has already dropped stays out if that answer is taken back. |
 | `search.candidates()` | Returns the names that are left. |
 | `search.plan()` | Returns every question from here on, as `start`, `steps` and `expected_cost`. Its `text()` writes them out. |
 
 The question that's proposed has the highest `yes × no / cost`, where `yes` and `no` are the likelihoods on its two sides. That's the one expected to rule out the most likelihood for its cost. Free questions come first. It looks only one question ahead, so a plan isn't always the cheapest possible.
 
-Each question takes about one pass over the candidates and the branches that separate them. Where questions divide the candidates fairly evenly, a million nodes are planned in about 2 seconds, with or without headings. Where they rule out only a few at a time, a plan's time grows with the square of the nodes: 10,000 take about a second, and 100,000 take a minute or two. That happens if one node has very many children, and also in a bushy tree where only the leaves can be tested, or where they're free to test.
+Each question takes about one pass over the candidates and the branches that separate them. Where questions divide the candidates fairly evenly, a million nodes are planned in about 2 seconds, with or without headings. Where they rule out only a few at a time, a plan's time grows with the square of the nodes: 10,000 take about a second, and 100,000 take a minute or two. That happens if one node has very many children, and also in a bushy tree where only the leaves can be tested, or where they're free to test. Taking back an answer takes about one pass over the candidates that there were before it.
 
 ## What's proved
 Every call finishes without a panic, for any input, unless it runs out of memory. No proof says how long it takes.
@@ -74,10 +82,13 @@ Every call finishes without a panic, for any input, unless it runs out of memory
 - The tree's order is depth first, with siblings in the order that they were given. Candidates are listed in that order.
 
 **Searches**
-- A search starts with just the nodes that aren't headings. A heading is never a candidate, and a node that has gone never comes back.
-- An answer keeps exactly the candidates that agree with it. Ruling out a node removes just that one, and skips no question. If it wasn't a candidate, nothing changes.
+- A search starts with just the nodes that aren't headings. A heading is never a candidate, and nor is a node once it's ruled out. Any other node that has gone comes back only when an answer is taken back.
+- The candidates are always just the nodes that aren't headings or ruled out, and that agree with every answer that hasn't been taken back. So an answer that has been taken back keeps no node out.
+- An answer keeps exactly the candidates that agree with it. Ruling out a node removes just that one, and skips no question. If it wasn't a candidate, the candidates stay as they are.
 - So if you answer truthfully and never rule out the target, it's never eliminated, and nothing that you say about a node in the tree is refused.
 - An answer, a skip or ruling out is refused only for an unknown name, an answer that would leave no candidates, or ruling out the last candidate. The error says which, and nothing changes.
+- Taking back removes and returns the last accepted answer that's left. It loses no candidate, and undoes no skip or ruling out. It's refused only if no answer is left, and then the error says so and nothing changes.
+- If you give any answers and take them all back, with no skip or ruling out in between, the search is just as it was. So it has the same candidates, question and plan.
 - Every question that `next` proposes has candidates on both sides, can be tested, and has never been skipped.
 - Its cost, counts and likelihoods are the true ones, and cover only the candidates. No allowed question with candidates on both sides is better value, whatever kind of node it's about.
 - A tie goes to the question that's expected to rule out more candidates for its cost, then to the one that better divides their number for its cost, and then to the first in the tree's order.
@@ -95,10 +106,10 @@ These proofs stop at a plan's `start` and `steps`. proved.stet has the laws that
 - A plan's expected cost, which is a float. It's compared with exact arithmetic on generated trees, with numbers up to the largest Int.
 - A plan's text. Generated plans with awkward names are read back from it.
 - The wording of each error, and that a name in an error or a plan's text is safe to print.
-- That ruling out a node leaves other searches on the tree alone.
+- That ruling out a node, or taking back an answer, leaves other searches alone, including copies.
 - That a likelihood of 0 is planned for as a very small one would be.
-- Large trees, with and without headings, which test/large.stet runs and times.
+- Large trees, with and without headings, and 9,999 answers taken back, which test/large.stet runs and times.
 
-Searches and plans are also compared with a slow, plain model, on small and large numbers with many ties, headings and ruled-out nodes.
+Searches and plans are also compared with a slow, plain model, on small and large numbers with many ties, headings, ruled-out nodes and answers taken back.
 
 Some indexes and sums are still checked at run time, though they're proved never to fail. A program that says `must not panic` and `must terminate` can make every call, which test/importer.sh checks.
