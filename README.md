@@ -82,25 +82,30 @@ Every call finishes without a panic, for any input, unless it runs out of memory
 - The tree's order is depth first, with siblings in the order that they were given. Candidates are listed in that order.
 
 **Searches**
-- A search starts with just the nodes that aren't headings. A heading is never a candidate, and nor is a node once it's ruled out. Any other node that has gone comes back only when an answer is taken back.
-- The candidates are always just the nodes that aren't headings or ruled out, and that agree with every answer that hasn't been taken back. So an answer that has been taken back keeps no node out.
+- A node is a candidate exactly when it isn't a heading, hasn't been ruled out, and agrees with every answer that you haven't taken back.
+- A node that has gone comes back only when an answer is taken back. One that you've ruled out never does.
 - An answer keeps exactly the candidates that agree with it. Ruling out a node removes just that one, and skips no question. If it wasn't a candidate, the candidates stay as they are.
-- So if you answer truthfully and never rule out the target, it's never eliminated, and nothing that you say about a node in the tree is refused.
+- If you answer truthfully and never rule out the target, it's never eliminated, and nothing that you say about a node in the tree is refused.
 - An answer, a skip or ruling out is refused only for an unknown name, an answer that would leave no candidates, or ruling out the last candidate. The error says which, and nothing changes.
-- Taking back removes and returns the last accepted answer that's left. It loses no candidate, and undoes no skip or ruling out. It's refused only if no answer is left, and then the error says so and nothing changes.
+- Taking back undoes and returns the last accepted answer that's left. It removes no candidate, and undoes no skip or ruling out. It's refused only if no answer is left, and then the error says so and nothing changes.
 - If you give any answers and take them all back, with no skip or ruling out in between, the search is just as it was. So it has the same candidates, question and plan.
-- Every question that `next` proposes has candidates on both sides, can be tested, and has never been skipped.
-- Its cost, counts and likelihoods are the true ones, and cover only the candidates. No allowed question with candidates on both sides is better value, whatever kind of node it's about.
+
+**Questions**
+- Every question that `next` proposes has candidates on both sides, and is allowed: it can be tested, and has never been skipped.
+- Its cost, counts and likelihoods are the true ones, and cover only the candidates.
+- No allowed question with candidates on both sides ranks higher by `yes × no / cost`, with free questions first. That doesn't make the whole search the cheapest.
 - A tie goes to the question that's expected to rule out more candidates for its cost, then to the one that better divides their number for its cost, and then to the first in the tree's order.
-- In that ranking, a question always loses to one that costs no more, divides the likelihood as well, and is expected to leave fewer candidates.
+- In that ranking, a question always loses to one that costs no more, divides the likelihood at least as evenly, and is expected to leave fewer candidates.
 - `next` stops asking only when no allowed question separates the candidates, and then it returns just them.
 
 **Plans**
+
+A plan is for the search as it stood when the plan was made. After a skip, a ruling out or taking back an answer, make a new one.
 - Whatever the answers, a plan's steps ask what a live search would, at the same costs, and end in the same outcome. So they ask only allowed questions with candidates on both sides, and stop only when nothing allowed separates the rest.
 - Following a plan truthfully for any candidate comes to an outcome that holds it. Whatever the answers, the outcome holds only the search's candidates, so never a heading or a node that was ruled out.
 - A step only leads to later ones, no step is left over, and there are fewer steps than candidates.
 
-These proofs stop at a plan's `start` and `steps`. proved.stet has the laws that take several calls.
+A plan's expected cost and text aren't proved. The rules that span several calls are proved in proved.stet.
 
 ## What's only tested
 - A plan's expected cost, which is a float. It's compared with exact arithmetic on generated trees, with numbers up to the largest Int.
