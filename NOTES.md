@@ -1,8 +1,5 @@
 # Notes
 
-## Open questions about the spec
-- Should taking back an answer also undo the skips and ruling out that came after it? The search is meant to go back to where it stood, but rules 3 and 9 say that those last. The rules are kept, so a node that's ruled out by mistake still can't be brought back.
-
 ## Rules that must always hold
 1. If I answer truthfully and never rule out the target, it is never eliminated.
 2. I'm never asked a pointless question: whichever way I answer, some candidates stay and some go.

@@ -96,6 +96,16 @@ test "a question that was skipped after an answer stays skipped" {
   expect search.take_back() fails :no_answer
 }
 
+test "a skip that outlasts an answer changes the plan" {
+  var search = start(lamp_as_heading())
+  search.answer("supply", true)
+  search.skip("fuse")
+  search.take_back()
+  plan = search.plan()
+  expect plan.steps.map(step => step.branch) == ["supply"]
+  expect plan.expected_cost.to_fixed(2) == "2.00"
+}
+
 test "a node that was ruled out after an answer stays out, even if that answer had dropped it" {
   name = each("supply", "fuse", "cord", "bulb")
   var search = start(lamp_as_heading())
@@ -114,4 +124,18 @@ test "a refused ruling out doesn't keep the node from coming back later" {
   search.answer("bulb", false)
   search.take_back()
   expect search.candidates() == all_parts
+}
+
+test "a node that's ruled out while an answer has dropped it isn't counted once that's taken back" {
+  var search = start(lamp_as_heading())
+  search.answer("supply", false)
+  search.rule_out("fuse")
+  expect search.rule_out("bulb") fails :last_candidate("bulb")
+  search.take_back()
+  expect search.candidates() == ["supply", "cord", "bulb"]
+
+  for name in ["supply", "supply", "cord"] { search.rule_out(name) }
+  expect search.rule_out("bulb") fails :last_candidate("bulb")
+  expect search.answer("supply", true) fails :contradiction("supply")
+  expect search.next() == :found("bulb")
 }
