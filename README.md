@@ -69,8 +69,16 @@ demo/main.stet asks you about a car that won't start. Build it with `stet build 
 | `search.candidates()` | Returns the names that are left. |
 | `search.plan()` | Returns every question from here on, as `start`, `steps` and `expected_cost`. Its `text()` writes them out. |
 
-The question that's proposed has the highest `yes × no / cost`, where `yes` and `no` are the likelihoods on its two sides. That's the one expected to rule out the most likelihood for its cost. Free questions come first. It looks only one question ahead, so a plan isn't always the cheapest possible.
+The question that's proposed has the highest `yes × no / cost`, where `yes` and `no` are the likelihoods on its two sides. That's the one expected to rule out the most likelihood for its cost. Free questions come first.
 
+### A plan can cost several times the cheapest
+The ranking looks only one question ahead. **A plan can cost several times the cheapest where one part is nearly always at fault and dearer to test.**
+
+Say that a heading which can't be tested has "main" under it, with a likelihood of 102,400 and a cost of 21. Beside it are ten parts with likelihoods of 1, 2, 4 and so on to 512, which each cost 10. Main is 99% likely, yet the plan tests the ten others and never asks about it. That costs 99.21, where starting with main costs 21.20.
+
+If you have such a part, you may answer about it first, since `answer` takes any node, and not only the one that was proposed. Here "yes" to main ends the search, and after `search.answer("main", false)` the plan for the rest costs 19.89.
+
+### How long it takes
 Each question takes about one pass over the candidates and the branches that separate them. Where questions divide the candidates fairly evenly, a million nodes are planned in about 2 seconds, with or without headings. Where they rule out only a few at a time, a plan's time grows with the square of the nodes: 10,000 take about a second, and 100,000 take a minute or two. That happens if one node has very many children, and also in a bushy tree where only the leaves can be tested, or where they're free to test. Taking back an answer takes about one pass over the candidates that there were before it.
 
 ## What's proved

@@ -1,7 +1,7 @@
 import big
 import locate { Lead, Node, Plan, Search, Step }
 import ./model { Model, exact }
-import ./samples { LargeSketch, Scale, Sketch, lamp, node, start }
+import ./samples { LargeSketch, Scale, Sketch, heading, lamp, node, start }
 
 test "a plan has every question, and its expected cost" {
   plan = start(lamp()).plan()
@@ -212,6 +212,21 @@ test "a node that's certain to be the target is asked about first" {
 test "of the two parts under an impossible node, the likelier is asked about first" {
   plan = start([node("lamp", none, 0), node("fuse", "lamp", 1), node("bulb", "lamp", 3)]).plan()
   expect plan.steps[0].branch == "bulb" and plan.expected_cost == 1.25
+}
+
+// This is the README's example of a plan that costs several times the cheapest.
+test "a dear part that's nearly always at fault isn't asked about, but may be answered first" {
+  others = List.filled_by(10, i => node("p{1 << i}", "top", 1 << i, 10))
+  var search = start([heading("top", none), node("main", "top", 102_400, 21)] + others)
+  expect search.next() is :ask(question) and question.branch == "p512"
+  plan = search.plan()
+  expect plan.steps.size == 10 and plan.steps.all(step => step.branch != "main")
+  expect plan.expected_cost.to_fixed(2) == "99.21"
+
+  search.answer("main", false)
+  rest = search.plan().expected_cost
+  expect rest.to_fixed(2) == "19.89"
+  expect (21.0 + rest * 1023.0 / 103_423.0).to_fixed(2) == "21.20"
 }
 
 // No candidate's likelihood here is 0, and each is a trillion times what it was, give or take a
