@@ -1,0 +1,89 @@
+// Rules out most of a million nodes, one at a time, and panics if that takes more than seconds.
+import locate { Node, Search, Tree }
+
+const million = 1_000_000
+
+// Each job takes under a second, and would take minutes if every call made a pass over the tree.
+const time_limit = 10s
+
+type Job { title: Text, began: MonotonicTime }
+
+fn Job.new(title: Str) -> Job { Job { title, began: Clock.monotonic() } }
+
+fn Job.check(self, holds: Bool, what: Str) {
+  if holds { return }
+  Log.line("{@title}: expected {what}")
+  panic("a job went wrong")
+}
+
+fn Job.check_time(self) {
+  @check(Clock.monotonic() - @began <= time_limit, "to finish in time")
+}
+
+fn Job.rule_out(self, edit search: Search, names: [Text]) {
+  for name in names {
+    search.rule_out(name)
+    @check_time()
+  }
+}
+
+fn Job.finish(self) {
+  @check_time()
+  Console.print("{@title}: {Clock.monotonic() - @began}")
+}
+
+fn refuses_as_last(edit search: Search, name: Str) -> Bool {
+  search.rule_out(name) catch :last_candidate(_) { return true }
+  false
+}
+
+fn bush(names: [Text]) -> Tree {
+  Tree.new(List.filled_by(names.size, row => {
+    parent: Text? = if row == 0 { none } else { names[(row - 1) / 4] }
+    Node { name: names[row], parent, likelihood: 1, cost: 1 }
+  }))
+}
+
+fn star(names: [Text]) -> Tree {
+  top = Node { name: "top", likelihood: 0, cost: none, is_heading: true }
+  Tree.new([top] + names.map(name => Node { name, parent: "top", likelihood: 1, cost: 1 }))
+}
+
+fn try_every_other_node(names: [Text]) {
+  var search = Search.new(bush(names))
+  job = Job.new("every other node of a bush")
+  job.rule_out(edit search, List.filled_by(names.size / 2, half => names[2 * half + 1]))
+
+  :ask(question) = search.next() else panic("nothing is asked")
+  job.check(question.branch == "n2", "a question about n2")
+  job.check(question.yes.count == 174_763 and question.no.count == 325_237, "the true counts")
+  search.answer("n2", false)
+  search.take_back()
+  job.check(search.next() == :ask(question), "the same question again")
+  job.finish()
+}
+
+// `between` has all the leaves but the first and the last.
+fn try_all_but_the_ends(title: Str, names: [Text], between: [Text]) {
+  first = names[0]
+  last = names[names.size - 1]
+  var search = Search.new(star(names))
+  job = Job.new(title)
+  search.answer(first, false)
+  job.rule_out(edit search, between)
+
+  job.check(refuses_as_last(edit search, last), "the last candidate to stay")
+  job.check(search.next() == :found(last), "the last leaf to be found")
+  search.take_back()
+  job.check(search.candidates() == [first, last], "just the first and the last")
+  job.finish()
+}
+
+fn main() {
+  names = List.filled_by(million, row => "n{row}")
+  try_every_other_node(names)
+
+  between = names[1..million - 1]
+  try_all_but_the_ends("a star's leaves from the front", names, between)
+  try_all_but_the_ends("a star's leaves from the back", names, between.reversed())
+}
