@@ -12,6 +12,7 @@
 9. A heading, or a node that I've ruled out, is never counted or offered as the target, in a search or a plan.
 10. An answer that I've taken back no longer keeps any node from being a candidate.
 11. Every candidate agrees with all the answers that I haven't taken back.
+12. The last candidate can never be ruled out, however many I rule out.
 
 ## Other rules
 - Any node that isn't a heading can be the target, even one that has children. "Under a node" includes the node itself.

@@ -1,5 +1,6 @@
 // Rules out most of a million nodes, one at a time, and panics if that takes more than seconds.
 import locate { Node, Search, Tree }
+import random
 
 const million = 1_000_000
 
@@ -79,6 +80,59 @@ fn try_all_but_the_ends(title: Str, names: [Text], between: [Text]) {
   job.finish()
 }
 
+type Order = forward | backward | from_the_middle | shuffled
+
+fn Order.arrange(self, names: [Text]) -> List<Text> {
+  middle = names.size / 2
+  match self {
+    :forward => copy names
+    :backward => names.reversed()
+    :from_the_middle => names[middle..] + names[..middle].reversed()
+    :shuffled => {
+      var mixed = copy names, rng = random.new(1)
+      rng.shuffle(edit mixed)
+      mixed
+    }
+  }
+}
+
+// What the search has been told before the ruling out begins.
+type History = nothing | answers | answers_taken_back
+
+// Rules out all but a few nodes, some of them twice, and skips as many questions. Neither may cost
+// a pass over the tree, and nor may any later call, now that there are so few candidates.
+fn try_all_but_a_few(shape: Str, tree: Tree, order: Order, history: History) {
+  var search = Search.new(tree)
+  everyone = search.candidates()
+  few = everyone.first_items(3)
+  others = order.arrange(everyone[few.size..])
+  denied: List<Text> = if history == :nothing { [] } else { ["n4", "n9"] }
+
+  job = Job.new("all but a few of a {shape}, {order.name}, after {history.name}")
+  for branch in denied { search.answer(branch, false) }
+  if history == :answers_taken_back { search.take_back() }
+  job.rule_out(edit search, others)
+  job.rule_out(edit search, others.first_items(50_000))
+  for name in others.last_items(50_000) {
+    search.skip(name)
+    job.check_time()
+  }
+
+  loop {
+    _ = search.take_back() catch :no_answer { break }
+  }
+
+  for _ in 0..50_000 {
+    job.check(search.candidates() == few and search.plan().steps.size == 2, "just those few")
+    :ask(question) = search.next() else panic("nothing is asked")
+    search.answer(question.branch, false)
+    search.take_back()
+    job.check_time()
+  }
+
+  job.finish()
+}
+
 fn main() {
   names = List.filled_by(million, row => "n{row}")
   try_every_other_node(names)
@@ -86,4 +140,10 @@ fn main() {
   between = names[1..million - 1]
   try_all_but_the_ends("a star's leaves from the front", names, between)
   try_all_but_the_ends("a star's leaves from the back", names, between.reversed())
+
+  for (shape, tree) in [("bush", bush(names)), ("star", star(names))] {
+    for order in Order.all {
+      for history in History.all { try_all_but_a_few(shape, tree, order, history) }
+    }
+  }
 }

@@ -1,4 +1,5 @@
 import locate { Node, Question, Search, SearchError, Side }
+import random
 import ./model { Model }
 import ./samples { LargeSketch, Sketch, lamp, node, proposed, start }
 
@@ -183,6 +184,23 @@ test "a search agrees with the plain model" (sketch: Sketch, moves: List<Move>) 
 
 test "a search with large numbers agrees with the model" (sketch: LargeSketch, moves: List<Move>) {
   compare_with_model(sketch.nodes(), moves)
+}
+
+// Most generated searches are too small for many nodes to be ruled out between two other moves.
+test "a search agrees with the model while every node is ruled out, and one always stays" (
+  seed: u16,
+  moves: List<(u8, Move)>,
+) {
+  var rng = random.new(seed), picks = List.filled_by(30, pick => u8(pick))
+  nodes = picks.map(pick => {
+    parent: Text? = if pick == 0 { none } else { "n{rng.below(pick)}" }
+    node("n{pick}", parent, rng.below(4), rng.below(4))
+  })
+
+  rng.shuffle(edit picks)
+  var all_moves = picks.map(pick => Move.rule_out(pick))
+  for (place, move) in moves { all_moves.insert(Int(place) % all_moves.size, move) }
+  compare_with_model(nodes, all_moves)
 }
 
 test "a difference of one between the largest numbers decides the question" {
