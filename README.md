@@ -79,7 +79,9 @@ Say that a heading which can't be tested has "main" under it, with a likelihood 
 If you have such a part, you may answer about it first, since `answer` takes any node, and not only the one that was proposed. Here "yes" to main ends the search, and after `search.answer("main", false)` the plan for the rest costs 19.89.
 
 ### How long it takes
-Each question takes about one pass over the candidates and the branches that separate them. Where questions divide the candidates fairly evenly, a million nodes are planned in about 2 seconds, with or without headings. Where they rule out only a few at a time, a plan's time grows with the square of the nodes: 10,000 take about a second, and 100,000 take a minute or two. That happens if one node has very many children, and also in a bushy tree where only the leaves can be tested, or where they're free to test. Taking back an answer takes about one pass over the candidates that there were before it.
+Each question takes about one pass over the candidates and the branches that separate them. Where questions divide the candidates fairly evenly, a million nodes are planned in about 2 seconds, with or without headings. Where they rule out only a few at a time, a plan's time grows with the square of the nodes: 10,000 take about a second, and 100,000 take a minute or two. That happens if one node has very many children, and also in a bushy tree where only the leaves can be tested, or where they're free to test. Giving an answer, or taking it back, takes about one pass over the candidates that there were before it.
+
+Ruling out a node takes about one binary search of the candidates, on average, in any order and after any answers. So a million nodes are ruled out, one at a time, in a second or less. Now and then one call also makes a pass over the candidates, which is counted in that time.
 
 ## What's proved
 Every call finishes without a panic, for any input, unless it runs out of memory. No proof says how long it takes.
@@ -96,7 +98,7 @@ Every call finishes without a panic, for any input, unless it runs out of memory
 - If you answer truthfully and never rule out the target, it's never eliminated, and nothing that you say about a node in the tree is refused.
 - An answer, a skip or ruling out is refused only for an unknown name, an answer that would leave no candidates, or ruling out the last candidate. The error says which, and nothing changes.
 - Taking back undoes and returns the last accepted answer that's left. It removes no candidate, and undoes no skip or ruling out. It's refused only if no answer is left, and then the error says so and nothing changes.
-- If you give any answers and take them all back, with no skip or ruling out in between, the search is just as it was. So it has the same candidates, question and plan.
+- If you give any answers and take them all back, with no skip or ruling out in between, the search has the same candidates, question and plan as before, and the same answers left to take back.
 
 **Questions**
 - Every question that `next` proposes has candidates on both sides, and is allowed: it can be tested, and has never been skipped.
@@ -122,6 +124,7 @@ A plan's expected cost and text aren't proved. The rules that span several calls
 - That ruling out a node, or taking back an answer, leaves other searches alone, including copies.
 - That a likelihood of 0 is planned for as a very small one would be.
 - Large trees, with and without headings, and 9,999 answers taken back, which test/large.stet runs and times.
+- That ruling out most of a million nodes takes seconds at most, and leaves the other calls quick, which test/ruling_out.stet checks.
 
 Searches and plans are also compared with a slow, plain model, on small and large numbers with many ties, headings, ruled-out nodes and answers taken back.
 

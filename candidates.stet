@@ -98,6 +98,7 @@ pub fn rejoined(tree: Tree, branch: Int, yes: [Int], no: [Int]) -> List<Int> {
   proved require is_side(tree, yes, branch, true) and is_side(tree, no, branch, false)
   claim result.is_empty() or are_candidates(tree, result)
   claim result.size == yes.size + no.size
+  claim is_permutation(result, yes + no) and is_permutation(result, no + yes)
   claim every node: Int { result.has(node) == (yes.has(node) or no.has(node)) }
 
   start = no.partition_point(node => node < branch)

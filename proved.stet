@@ -55,9 +55,12 @@ pub fn rule_out_then_play(edit search: Search, name: Str, moves: [(Move, Bool)])
 }
 
 // Gives any answers at all, and takes back one of them at each `none`. Once the rest are taken back
-// too, the search is just as it was, and so has the same candidates, question and plan.
+// too, the search has the same answers, candidates, question and plan as it had before.
 pub fn answer_then_take_back(edit search: Search, answers: [Answer?]) {
-  claim succeeds and identical(search, old search)
+  claim succeeds and search.is_ahead_of(old search, 0)
+  claim search.candidates() == (old search).candidates()
+  claim search.next() == (old search).next()
+  claim identical(search.plan(), (old search).plan())
 
   var given = 0
   for at, move in answers {

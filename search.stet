@@ -38,29 +38,40 @@ SearchError is Shown {
 // that there were, so a search holds each node at most once however many answers it's given.
 type Standing { branch: Int, is_under: Bool, dropped: List<Int> }
 
+// Removing a node from a list moves all those after it, so one that's ruled out stays listed until
+// more than one in this many are stale. Then a single pass removes them all.
+const sweep_ratio = 16
+
 pub type Search {
   pub readonly tree: Tree,
-  remaining: List<Int>,
+  listed: List<Int>,  // The candidates, and the stale nodes among them.
+  stale: Int,         // How many of the listed nodes have been ruled out.
   skipped: Set<Int>,
-  ruled_out: Set<Int>,
+  ruled_out: List<Bool>,    // By position.
   answers: List<Standing>,  // The latest is last.
 }
-  claim are_candidates(@tree, @remaining)
-  claim every node in @remaining { not @tree.nodes[node].is_heading }
+  claim @ruled_out.size == @tree.nodes.size
+  claim are_candidates(@tree, @listed)
+  claim @stale == @listed.size - @remaining().size
+
+  // So there's always a candidate, and a pass over the list is little more than one over them.
+  claim @stale * sweep_ratio <= @listed.size
+  claim every node in @listed { not @tree.nodes[node].is_heading }
   claim every answer in @answers {
     0 <= answer.branch < @tree.nodes.size
       and is_side(@tree, answer.dropped, answer.branch, not answer.is_under)
+      and is_side(@tree, @listed, answer.branch, answer.is_under)
   }
 
   // The candidates are just the nodes that pass every answer. Each answer holds those that it was
-  // the first to drop, and perhaps some that have been ruled out since.
+  // the first to drop, and perhaps some that have been ruled out.
   claim every node in 0..@tree.nodes.size {
-    @remaining.has(node) == passes(@tree, @ruled_out, @answers, @answers.size, node)
+    @remaining().has(node) == passes(@tree, @ruled_out, @answers, @answers.size, node)
   }
 
   claim every number, answer in @answers {
     every node in 0..@tree.nodes.size {
-      (answer.dropped.has(node) and not @ruled_out.has(node))
+      (answer.dropped.has(node) and not @ruled_out[node])
         == (passes(@tree, @ruled_out, @answers, number, node)
           and is_in_branch(@tree, answer.branch, node) != answer.is_under)
     }
@@ -91,9 +102,10 @@ pub fn Search.new(take tree: Tree) -> Search {
 
   claim result.standing().size == 0 and every name: Text { not result.is_ruled_out(name) }
 
-  var remaining = List.filled_by(tree.nodes.size, position => position)
-  remaining.retain(position => not tree.nodes[position].is_heading)
-  Search { tree, remaining, skipped: Set(), ruled_out: Set(), answers: [] }
+  var listed = List.filled_by(tree.nodes.size, position => position)
+  listed.retain(position => not tree.nodes[position].is_heading)
+  ruled_out = List.filled(tree.nodes.size, false)
+  Search { tree, listed, stale: 0, skipped: Set(), ruled_out, answers: [] }
 }
 
 // Returns the best question, or the outcome if there's nothing left to ask.
@@ -128,7 +140,7 @@ pub fn Search.next(self) -> Next {
 
   claim if result is :undecided(names) { @are_in_tree_order(names) }
 
-  if best_question(@tree, @skipped, @remaining) is some(choice) {
+  if best_question(@tree, @skipped, @positions_left()) is some(choice) {
     split = choice.split
     branch = @tree.nodes[choice.branch].name
     return :ask(Question { branch, cost: split.cost, yes: split.yes, no: split.no })
@@ -152,7 +164,7 @@ pub fn Search.answer(edit self, branch: Str, is_under: Bool) fails SearchError {
   }
 
   claim if succeeds {
-    @remaining == on_side(@tree, old @remaining, @tree.positions[branch], is_under)
+    @remaining() == on_side(@tree, (old self).remaining(), @tree.positions[branch], is_under)
   }
 
   claim if succeeds {
@@ -163,11 +175,21 @@ pub fn Search.answer(edit self, branch: Str, is_under: Bool) fails SearchError {
   }
 
   position = @tree.positions.get(branch) else fail SearchError.unknown_branch(branch)
-  kept = pruned(@tree, @remaining, position, is_under)
+  var kept = pruned(@tree, @listed, position, is_under)
+  proof side_still_in(@tree, @listed, @ruled_out, position, is_under)
+  if @stale > 0 { sweep(edit kept, @ruled_out) }
+  prove kept == on_side(@tree, @remaining(), position, is_under)
+  prove every node in kept { @listed.has(node) and not @ruled_out[node] }
+  proof stay_candidates(@tree, on_side(@tree, @listed, position, is_under), @ruled_out)
   if kept.is_empty() { fail SearchError.contradiction(branch) }
-  dropped = pruned(@tree, @remaining, position, not is_under)
+  prove @remaining().has(kept[0]) and is_in_branch(@tree, position, kept[0]) == is_under
+  prove @tree.is_under(@tree.nodes[kept[0]].name, branch) == is_under
+  prove @could_answer(branch, is_under)
+  prove still_in(kept, @ruled_out) == kept
+  dropped = pruned(@tree, @listed, position, not is_under)
   @answers.push(Standing { branch: position, is_under, dropped })
-  @remaining = kept
+  @listed = kept
+  @stale = 0
 }
 
 // Undoes the latest answer that hasn't been taken back, and returns it. A question that has been
@@ -187,13 +209,18 @@ pub fn Search.take_back(edit self) -> ignorable Answer fails SearchError {
   }
 
   last = @answers.pop() else fail SearchError.no_answer
-  restored = last.dropped.filter(node => not @ruled_out.has(node))
-  @remaining = if last.is_under {
-    rejoined(@tree, last.branch, yes: @remaining, no: restored)
+  proof stay_candidates(@tree, last.dropped, @ruled_out)
+  var restored = take last.dropped
+  sweep(edit restored, @ruled_out)
+  spec before = @listed
+  @listed = if last.is_under {
+    rejoined(@tree, last.branch, yes: @listed, no: restored)
   } else {
-    rejoined(@tree, last.branch, yes: restored, no: @remaining)
+    rejoined(@tree, last.branch, yes: restored, no: @listed)
   }
 
+  proof as_many_stale(before, restored, @listed, @ruled_out)
+  proof @candidates_are_possible()
   Answer { branch: @tree.nodes[last.branch].name, is_under: last.is_under }
 }
 
@@ -208,7 +235,7 @@ pub fn Search.skip(edit self, branch: Str) fails SearchError {
     @is_skipped(name) == ((old self).is_skipped(name) or (succeeds and name == branch))
   }
 
-  claim @remaining == old @remaining
+  claim @remaining() == (old self).remaining()
 
   position = @tree.positions.get(branch) else fail SearchError.unknown_branch(branch)
   @skipped.add(position)
@@ -226,7 +253,7 @@ pub fn Search.rule_out(edit self, name: Str) fails SearchError {
   }
 
   claim if fails { identical(self, old self) }
-  claim if not (old self).is_candidate(name) { @remaining == old @remaining }
+  claim if not (old self).is_candidate(name) { @remaining() == (old self).remaining() }
   claim identical(@skipped, old @skipped)
   claim if succeeds {
     every other: Text {
@@ -239,19 +266,25 @@ pub fn Search.rule_out(edit self, name: Str) fails SearchError {
   }
 
   position = @tree.positions.get(name) else fail SearchError.unknown_branch(name)
-  if @remaining.find(position) is some(at) {
-    if @remaining.size == 1 { fail SearchError.last_candidate(name) }
-    @remaining.remove(at)
+  if @ruled_out[position] { return }
+  proof one_fewer_still_in(@tree, @listed, @ruled_out, position)
+  if @listed.get(@listed.partition_point(node => node < position)) == position {
+    if @listed.size - @stale == 1 { fail SearchError.last_candidate(name) }
+    @stale += 1
   }
 
-  @ruled_out.add(position)
+  @ruled_out[position] = true
+  if @stale * sweep_ratio > @listed.size {
+    sweep(edit @listed, @ruled_out)
+    @stale = 0
+  }
 }
 
 // Returns the nodes that may still be the target, in tree order.
 pub fn Search.candidates(self) -> List<Text> {
   claim terminates
   claim never panics
-  claim result.size == @remaining.size
+  claim result.size == @remaining().size
   claim every name: Text { result.has(name) == @is_candidate(name) }
   claim every name: Text { result.has(name) == @is_possible(name) }
   claim every node in @tree.nodes {
@@ -260,7 +293,7 @@ pub fn Search.candidates(self) -> List<Text> {
 
   claim @are_in_tree_order(result)
 
-  @remaining.map(node => @tree.nodes[node].name)
+  @positions_left().map(node => @tree.nodes[node].name)
 }
 
 // Returns all that this search would ask from here on, if nothing more is skipped.
@@ -269,15 +302,42 @@ pub fn Search.plan(self) -> Plan {
   claim never panics
   claim @is_planned_by(result, result.start)
   claim every step in result.steps { @may_ask(step.branch) }
-  claim result.is_well_formed() and result.steps.size < @remaining.size
+  claim result.is_well_formed() and result.steps.size < @remaining().size
 
-  plan_for(@tree, @skipped, @remaining)
+  plan_for(@tree, @skipped, @positions_left())
+}
+
+// Returns the candidates' positions, without the stale nodes.
+fn Search.positions_left(self) -> List<Int> {
+  claim result == @remaining() and are_candidates(@tree, result)
+
+  var left = copy @listed
+  if @stale > 0 { sweep(edit left, @ruled_out) }
+  left
+}
+
+fn sweep(edit nodes: List<Int>, ruled_out: [Bool]) {
+  proved require every node in nodes { 0 <= node < ruled_out.size }
+  claim nodes == still_in(old nodes, ruled_out)
+
+  nodes.retain(node => not ruled_out[node])
 }
 
 // The claims above are written in these terms.
 
+spec fn still_in(nodes: [Int], ruled_out: [Bool]) -> [Int] {
+  claim every node: Int {
+    result.has(node) == (nodes.has(node) and ruled_out.get(node) == false)
+  }
+
+  nodes.filter(node => ruled_out.get(node) == false)
+}
+
+// The candidates' positions, in rising order.
+spec fn Search.remaining(self) -> [Int] { still_in(@listed, @ruled_out) }
+
 pub spec fn Search.is_candidate(self, name: Str) -> Bool {
-  @tree.positions.get(name) is some(position) and @remaining.has(position)
+  @tree.positions.get(name) is some(position) and @remaining().has(position)
 }
 
 // The answers that were accepted and haven't been taken back, from the first to the last.
@@ -286,7 +346,7 @@ pub spec fn Search.standing(self) -> [Answer] {
 }
 
 pub spec fn Search.is_ruled_out(self, name: Str) -> Bool {
-  @tree.positions.get(name) is some(position) and @ruled_out.has(position)
+  @tree.positions.get(name) is some(position) and @ruled_out[position]
 }
 
 // Whether a node could be the target, going only by what has been said and not taken back.
@@ -307,22 +367,16 @@ pub spec fn Search.is_ahead_of(self, earlier: Search, count: Int) -> Bool {
 }
 
 // Whether a node isn't a heading or ruled out, and agrees with the first `count` answers.
-spec fn passes(
-  tree: Tree,
-  ruled_out: Set<Int>,
-  answers: [Standing],
-  count: Int,
-  node: Int,
-) -> Bool {
+spec fn passes(tree: Tree, ruled_out: [Bool], answers: [Standing], count: Int, node: Int) -> Bool {
   tree.nodes.get(node)?.is_heading == false
-    and not ruled_out.has(node)
+    and ruled_out.get(node) == false
     and every number, answer in answers {
       if number < count { is_in_branch(tree, answer.branch, node) == answer.is_under }
     }
 }
 
 pub spec fn Search.is_last_candidate(self, name: Str) -> Bool {
-  @is_candidate(name) and @remaining.size == 1
+  @is_candidate(name) and @remaining().size == 1
 }
 
 pub spec fn Search.are_in_tree_order(self, names: [Text]) -> Bool {
@@ -345,7 +399,7 @@ pub spec fn Search.may_ask(self, branch: Str) -> Bool {
 
 // Whether this would be the truthful answer for some candidate.
 pub spec fn Search.could_answer(self, branch: Str, is_under: Bool) -> Bool {
-  any node in @remaining { @tree.is_under(@tree.nodes[node].name, branch) == is_under }
+  any node in @remaining() { @tree.is_under(@tree.nodes[node].name, branch) == is_under }
 }
 
 // Whether an answer's or a skip's error names the branch, and calls it unknown just when it isn't
@@ -367,20 +421,21 @@ spec fn Question.split(self) -> Split { Split { yes: @yes, no: @no, cost: @cost 
 // Whether a question has its branch's cost, and the true count and likelihood on each side.
 pub spec fn Search.is_truly_described(self, question: Question) -> Bool {
   @tree.positions.get(question.branch) is some(branch)
-    and is_measured(@tree, @remaining, Choice { branch, split: question.split() })
+    and is_measured(@tree, @remaining(), Choice { branch, split: question.split() })
 }
 
 pub spec fn Search.would_outdo(self, branch: Str, question: Question) -> Bool {
   @tree.positions.get(branch) is some(position)
-    and outdoes(@tree, @remaining, position, question.split())
+    and outdoes(@tree, @remaining(), position, question.split())
 }
 
 // Whether this is the best of the open questions, once ties are broken.
 pub spec fn Search.should_ask(self, branch: Str) -> Bool {
-  @tree.positions.get(branch) is some(position) and is_chosen(@tree, @skipped, @remaining, position)
+  @tree.positions.get(branch) is some(position)
+    and is_chosen(@tree, @skipped, @remaining(), position)
 }
 
 // Whether the plan, from this lead on, is right for the candidates that are left.
 pub spec fn Search.is_planned_by(self, plan: Plan, lead: Lead) -> Bool {
-  is_planned(@tree, @skipped, plan.steps, lead, 0, @remaining)
+  is_planned(@tree, @skipped, plan.steps, lead, 0, @remaining())
 }

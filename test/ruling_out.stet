@@ -4,7 +4,7 @@ import random
 
 const million = 1_000_000
 
-// Each job takes under a second, and would take minutes if every call made a pass over the tree.
+// Each job takes a second or less, and would take minutes if every call made a pass over the tree.
 const time_limit = 10s
 
 type Job { title: Text, began: MonotonicTime }
