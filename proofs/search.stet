@@ -24,22 +24,17 @@ proof fn one_fewer_still_in(tree: Tree, nodes: [Int], ruled_out: [Bool], node: I
   spec after = still_in(nodes, marked)
   claim if nodes.has(node) { after.size == before.size - 1 } else { after == before }
 
-  if nodes.find(node) is some(at) {
-    count_differs_at(
-      nodes,
-      at,
-      each => ruled_out.get(each) == false,
-      each => marked.get(each) == false,
-    )
-  } else {
+  if not nodes.has(node) {
     filter_same(nodes, each => ruled_out.get(each) == false, each => marked.get(each) == false)
   }
 }
 
+// This says by name what a search's own claims say by position.
 proof fn Search.candidates_are_possible(self) {
   claim every name: Text { @is_candidate(name) == @is_possible(name) }
 }
 
+// Sweeping keeps the rest in order.
 proof fn stay_candidates(tree: Tree, nodes: [Int], ruled_out: [Bool]) {
   require nodes.size == 0 or are_candidates(tree, nodes)
   claim still_in(nodes, ruled_out).size == 0 or are_candidates(tree, still_in(nodes, ruled_out))
@@ -50,6 +45,4 @@ proof fn as_many_stale(before: [Int], restored: [Int], after: [Int], ruled_out: 
   require is_permutation(after, before + restored)
   require every node in restored { ruled_out.get(node) == false }
   claim still_in(after, ruled_out).size == still_in(before, ruled_out).size + restored.size
-
-  permutation_filter(after, before + restored, node => ruled_out.get(node) == false)
 }
