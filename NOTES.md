@@ -35,4 +35,4 @@
 - A plan's text and an error write a name as a JSON string, and also escape any character that's unsafe to print, such as a terminal control or a mark that changes the text's direction. Names in results are left as they were given.
 - A plan's text begins at its first step, as every plan from a search does. It doesn't show that a caller has pointed `start` somewhere else.
 - A plan starts from where its search stands, so its expected cost leaves out what's been spent. If no candidate has any likelihood, that cost treats the candidates as equally likely.
-- A bushy tree of a million nodes is planned in seconds, with or without headings. Where each question rules out only a few nodes, a plan may take quadratic time.
+- A million nodes are planned in seconds only where the questions that rank first divide the candidates fairly evenly. Planning may take quadratic time in a tree of any shape, whenever questions that rule out only a few nodes keep ranking first, as free or much cheaper ones do.

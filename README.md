@@ -79,9 +79,20 @@ Say that a heading which can't be tested has "main" under it, with a likelihood 
 If you have such a part, you may answer about it first, since `answer` takes any node, and not only the one that was proposed. Here "yes" to main ends the search, and after `search.answer("main", false)` the plan for the rest costs 19.89.
 
 ### How long it takes
-Each question takes about one pass over the candidates and the branches that separate them. Where questions divide the candidates fairly evenly, a million nodes are planned in about 2 seconds, with or without headings. Where they rule out only a few at a time, a plan's time grows with the square of the nodes: 10,000 take about a second, and 100,000 take a minute or two. That happens if one node has very many children, and also in a bushy tree where only the leaves can be tested, or where they're free to test. Giving an answer, or taking it back, takes about one pass over the candidates that there were before it.
+Each question takes about one pass over the candidates and the branches that separate them. Giving an answer, or taking it back, takes about one pass over the candidates that there were before it.
 
 Ruling out a node takes about one binary search of the candidates, on average, in any order and after any answers. So a million nodes are ruled out, one at a time, in a second or less. Now and then one call also makes a pass over the candidates, which is counted in that time.
+
+**Planning can take quadratic time in a tree of any shape, whenever questions that rule out only a few nodes keep ranking first,** as free or much cheaper ones do. It also happens where there are no others, as when one node has very many leaves, or only the leaves can be tested. Then 100,000 nodes can take minutes.
+
+Only where the questions that rank first divide the candidates fairly evenly are a million nodes planned in seconds, with or without headings. These times are for a tree with four children to a node, and likelihoods from 1 to 1,000:
+
+| Costs | A plan for 100,000 nodes |
+|-|-|
+| 1 to 9 | 0.2 seconds, and about 2 seconds for a million |
+| 1 to 9, but one question in 20 is free | 5 to 7 seconds, and minutes for a million |
+| 1 for a leaf, and 1,000 for any other node | 10 seconds |
+| As much as the branch has nodes | Over a minute |
 
 ## What's proved
 Every call finishes without a panic, for any input, unless it runs out of memory. No proof says how long it takes.
