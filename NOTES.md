@@ -23,7 +23,7 @@
 - A branch that can't be tested doesn't hide the branches inside it. Only the question about that one node is barred. The same goes for a skip, even if another question divides the candidates in the same way.
 - The best question is the one that's expected to rule out the most likelihood for each unit of cost, which is the one with the highest `yes × no / cost`.
 - A question that costs 0 is asked before any that doesn't, and free questions are ranked by `yes × no`.
-- A tie goes to the question that's expected to rule out more candidates for its cost, then to the one that better divides their number for its cost, and then to the first in tree order. So a likelihood of 0 acts as a very small one would.
+- A tie goes to the question that's expected to rule out more candidates for its cost, then to the one that better divides their number for its cost, and then to the first in tree order. So ties fall as if the same very small likelihood were added to every candidate. Changing just the zeros can change the plan.
 - An answer may be about any node, and not only the one that was proposed. One that tells us nothing new is accepted. One that would leave no candidates is refused, even if headings or ruled-out nodes agree with it.
 - Answers are taken back one at a time, from the last to the first, even once the search has an outcome. I'm told the node that each was about, and whether it was yes or no. With none left, it's refused and changes nothing.
 - Every accepted answer can be taken back, even one that told us nothing new or wasn't proposed. A refused answer, a skip and ruling out don't count as answers.

@@ -69,7 +69,7 @@ demo/main.stet asks you about a car that won't start. Build it with `stet build 
 | `search.candidates()` | Returns the names that are left. |
 | `search.plan()` | Returns every question from here on, as `start`, `steps` and `expected_cost`. Its `text()` writes them out. |
 
-The question that's proposed has the highest `yes × no / cost`, where `yes` and `no` are the likelihoods on its two sides. That's the one expected to rule out the most likelihood for its cost. Free questions come first.
+The question that's proposed has the highest `yes × no / cost`, where `yes` and `no` are the likelihoods on its two sides. That's the one expected to rule out the most likelihood for its cost. Free questions come first. Ties fall as if the same very small likelihood were added to every candidate. Changing just the zeros, even to something very small, can change the plan.
 
 ### A plan can cost several times the cheapest
 The ranking looks only one question ahead. **A plan can cost several times the cheapest where one part is nearly always at fault and dearer to test.**
@@ -133,7 +133,7 @@ A plan's expected cost and text aren't proved. The rules that span several calls
 - A plan's text. Generated plans with awkward names are read back from it.
 - The wording of each error, and that a name in an error or a plan's text is safe to print.
 - That ruling out a node, or taking back an answer, leaves other searches alone, including copies.
-- That a likelihood of 0 is planned for as a very small one would be.
+- That ties fall as if the same very small likelihood were added to every candidate.
 - Large trees, with and without headings, and 9,999 answers taken back, which test/large.stet runs and times.
 - That ruling out most of a million nodes takes seconds at most, and leaves the other calls quick, which test/ruling_out.stet checks.
 

@@ -238,7 +238,25 @@ fn with_a_trace_each(nodes: [Node]) -> List<Node> {
   })
 }
 
-test "a likelihood of 0 is planned for as a very small one would be" (sketch: Sketch) {
+test "ties fall as if the same trace of likelihood were added to every candidate" (sketch: Sketch) {
   nodes = sketch.nodes()
   expect start(nodes).plan().steps == start(with_a_trace_each(nodes)).plan().steps
+}
+
+// Returns the first question and the expected cost, for these likelihoods.
+fn opening(a: Int, b: Int, c: Int, d: Int) -> (Text, Text) {
+  nodes = [
+    node("a", none, a, 1),
+    node("b", "a", b, 3),
+    node("c", "b", c, 2),
+    node("d", "a", d, none),
+  ]
+  plan = start(nodes).plan()
+  (plan.steps[0].branch, plan.expected_cost.to_fixed(2))
+}
+
+test "a trace of likelihood for just the zeros can change the plan" {
+  expect opening(3_000_000, 1_000_000, 1_000_000, 0) == ("c", "4.40")
+  expect opening(3_000_000, 1_000_000, 1_000_000, 1) == ("b", "3.80")
+  expect opening(3_000_001, 1_000_001, 1_000_001, 1) == ("c", "4.40")
 }
