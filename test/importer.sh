@@ -14,6 +14,7 @@ cat > src/main.stet <<'END'
 must not panic
 must terminate
 
+import json
 import vendor/locate { Node, Search, Tree }
 
 pub fn call_everything(nodes: [Node], name: Str, branch: Str) -> Text {
@@ -25,7 +26,7 @@ pub fn call_everything(nodes: [Node], name: Str, branch: Str) -> Text {
   search.rule_out(name)
   search.answer(branch, tree.is_under(name, branch))
   if search.next() is :ask(question) { return question.branch }
-  search.candidates().join(", ") + search.plan().text()
+  search.candidates().join(", ") + search.plan().text() + json.encode(search.plan())
 }
 
 fn main() {
