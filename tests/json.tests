@@ -1,6 +1,7 @@
 // Writes plans as JSON, as a program that imports the package would.
 import json
-import ./samples { lamp_as_heading, start }
+import locate { Node, Plan }
+import ./samples { LargeSketch, lamp_as_heading, start }
 
 test "a whole plan is written as JSON" {
   expect json.encode(start(lamp_as_heading()).plan())
@@ -8,4 +9,18 @@ test "a whole plan is written as JSON" {
       + `{"branch":"supply","cost":2,"if_yes":{"step":1},"if_no":{"found":"bulb"}},`
       + `{"branch":"fuse","cost":4,"if_yes":{"found":"fuse"},`
       + `"if_no":{"undecided":["supply","cord"]}}],"expected_cost":4}`
+}
+
+test "a plan's JSON loses nothing, whatever its names and numbers" (
+  sketch: LargeSketch,
+  ending: Text,
+) {
+  nodes = sketch.nodes().map(node => Node {
+    ..node,
+    name: "{node.name}:{ending}",
+    parent: node.parent.map(parent => "{parent}:{ending}"),
+  })
+
+  plan = start(nodes).plan()
+  expect json.decode_strict<Plan>(json.encode(plan)) == plan
 }
