@@ -32,7 +32,7 @@
 - Nodes may be given in any order. "Tree order" is depth first, with siblings in the order that they were given.
 - A list with several faults is refused for just one of them. The node that a `cycle` error names may be in the circle, or hang below it.
 - Names are compared byte for byte.
-- A plan's text and an error write a name as a JSON string, and also escape any character that's unsafe to print, such as a terminal control or a mark that changes the text's direction. Names in results are left as they were given.
+- A plan's text and an error write a name as a JSON string, and also escape any character that's unsafe to print, such as a terminal control or a mark that changes the text's direction. Names in results are left as they were given, and a plan's JSON escapes only what JSON has to.
 - A plan's text begins at its first step, as every plan from a search does. It doesn't show that a caller has pointed `start` somewhere else.
 - A plan starts from where its search stands, so its expected cost leaves out what's been spent. If no candidate has any likelihood, that cost treats the candidates as equally likely.
 - A million nodes are planned in seconds only where the questions that rank first divide the candidates fairly evenly. Planning may take quadratic time in a tree of any shape, whenever questions that rule out only a few nodes keep ranking first, as free or much cheaper ones do.

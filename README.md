@@ -67,9 +67,21 @@ demo/main.stet asks you about a car that won't start. Build it with `stet build 
 | `search.skip(branch)` | Never proposes that question again. It fails if the name is unknown. |
 | `search.rule_out(name)` | Stops one node from being a candidate. It fails, and changes nothing, if the name is unknown or it's the last candidate. It does nothing to a heading. A node that an answer has already dropped stays out if that answer is taken back. |
 | `search.candidates()` | Returns the names that are left. |
-| `search.plan()` | Returns every question from here on, as `start`, `steps` and `expected_cost`. Its `text()` writes them out. |
+| `search.plan()` | Returns every question from here on, as `start`, `steps` and `expected_cost`. Its `text()` writes them out for a person, and `json.encode(plan)` for another program. |
 
 The question that's proposed has the highest `yes × no / cost`, where `yes` and `no` are the likelihoods on its two sides. That's the one expected to rule out the most likelihood for its cost. Free questions come first. Ties fall as if the same very small likelihood were added to every candidate. Changing just the zeros, even to something very small, can change the plan.
+
+### A plan as JSON
+After `import json`, write a whole plan with `json.encode(search.plan())`. This is the lamp's, before any answer or ruling out, with line breaks added:
+
+```json
+{"start":{"step":0},"steps":[
+  {"branch":"supply","cost":2,"if_yes":{"step":1},"if_no":{"found":"bulb"}},
+  {"branch":"fuse","cost":4,"if_yes":{"found":"fuse"},"if_no":{"undecided":["supply","cord"]}}
+],"expected_cost":4}
+```
+
+A `step` is an index into `steps`, so it counts from 0, where the text counts from 1. Costs are written exactly, but some readers, such as JavaScript's, round a number of over 15 digits.
 
 ### A plan can cost several times the cheapest
 The ranking looks only one question ahead. **A plan can cost several times the cheapest where one part is nearly always at fault and dearer to test.**
@@ -126,11 +138,11 @@ A plan is for the search as it stood when the plan was made. After a skip, a rul
 - Following a plan truthfully for any candidate comes to an outcome that holds it. Whatever the answers, the outcome holds only the search's candidates, so never a heading or a node that was ruled out.
 - A step only leads to later ones, no step is left over, and there are fewer steps than candidates.
 
-A plan's expected cost and text aren't proved. The rules that span several calls are proved in proved.stet.
+A plan's expected cost, text and JSON aren't proved. The rules that span several calls are proved in proved.stet.
 
 ## What's only tested
 - A plan's expected cost, which is a float. It's compared with exact arithmetic on generated trees, with numbers up to the largest Int.
-- A plan's text. Generated plans with awkward names are read back from it.
+- A plan's text and its JSON. Generated plans with awkward names are read back from each.
 - The wording of each error, and that a name in an error or a plan's text is safe to print.
 - That ruling out a node, or taking back an answer, leaves other searches alone, including copies.
 - That ties fall as if the same very small likelihood were added to every candidate.

@@ -5,6 +5,7 @@ must not panic
 
 part proofs/plan
 
+import json { Json }
 import ./candidates {
   Choice, are_candidates, best_question, is_allowed, is_chosen, is_measured, is_open,
   likelihood_fits, on_side, pruned, sides_add_up,
@@ -22,6 +23,9 @@ pub data Step { branch: Text, cost: Int, if_yes: Lead, if_no: Lead }
 // The steps are a flat list, since a plan may be as deep as it is large. A step only leads to later
 // ones. The expected cost is the average, by likelihood, of what it costs to reach each candidate.
 pub data Plan { start: Lead, steps: List<Step>, expected_cost: F64 }
+
+// As JSON, a plan is its parts, so the steps are numbered from 0.
+Plan is Json
 
 // The text numbers the steps from 1.
 Plan is Shown {

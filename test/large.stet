@@ -1,4 +1,5 @@
 // Runs large trees of the most awkward shapes through the built package, and prints the times.
+import json
 import locate { Answer, Node, Plan, Search, Tree }
 
 // A comb is a chain with one more leaf on each link. A broom is a chain with a bush at its end, and
@@ -69,6 +70,7 @@ fn try_tree(title: Str, nodes: [Node], candidates: Int) {
   times = "tree {built - began}, plan {planned - built}, search {searched - planned}"
   Console.print("{title} of {nodes.size}: {times}, back {Clock.monotonic() - searched}")
   if search.candidates() != Search.new(tree).candidates() { panic("not every candidate came back") }
+  if json.decode<Plan>(json.encode(plan)) != plan { panic("the plan's JSON is incomplete") }
   check_finds_each(plan, nodes.filter(node => not node.is_heading).map(node => node.name))
 }
 
