@@ -16,6 +16,7 @@ fn in_tree_order(nodes: [Node], parent: Str?) -> List<Node> {
 
 pub data Model {
   nodes: List<Node>,
+  branches: Map<Text, Set<Text>>,  // The names at or under each node.
   candidates: List<Node>,
   skipped: List<Text> = [],
   ruled_out: List<Text> = [],
@@ -24,13 +25,16 @@ pub data Model {
 
 pub fn Model.new(given: [Node]) -> Model {
   nodes = in_tree_order(given, none)
-  Model { nodes, candidates: nodes.filter(node => not node.is_heading) }
+  names = nodes.map(node => node.name)
+  branches = Map.of(names, top => (top, Set.of(names.filter(name => is_under(nodes, name, top)))))
+  Model { nodes, branches, candidates: nodes.filter(node => not node.is_heading) }
 }
 
 pub fn Model.names(self) -> List<Text> { @candidates.map(node => node.name) }
 
 fn Model.agreeing(self, branch: Str, answer: Bool) -> List<Node> {
-  @candidates.filter(node => is_under(@nodes, node.name, branch) == answer)
+  inside = @branches[branch]
+  @candidates.filter(node => inside.has(node.name) == answer)
 }
 
 // Returns false if the answer is refused.

@@ -179,10 +179,12 @@ fn compare_with_model(nodes: [Node], moves: [Move]) {
 }
 
 test "a search agrees with the plain model" (sketch: Sketch, moves: List<Move>) {
+  set_time_limit(120s)
   compare_with_model(sketch.nodes(), moves)
 }
 
 test "a search with large numbers agrees with the model" (sketch: LargeSketch, moves: List<Move>) {
+  set_time_limit(120s)
   compare_with_model(sketch.nodes(), moves)
 }
 
