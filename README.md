@@ -93,7 +93,7 @@ If you have such a part, you may answer about it first, since `answer` takes any
 ### How long it takes
 Each question takes about one pass over the candidates and the branches that separate them. Giving an answer, or taking it back, takes about one pass over the candidates that there were before it.
 
-Ruling out a node takes about one binary search of the candidates, on average, in any order and after any answers. So a million nodes are ruled out, one at a time, in a second or less. Now and then one call also makes a pass over the candidates, which is counted in that time.
+Ruling out a node takes about one binary search of the candidates, on average, in any order and after any answers. So a million nodes are ruled out, one at a time, in about a second at most. Now and then one call also makes a pass over the candidates, which is counted in that time.
 
 **Planning can take quadratic time in a tree of any shape, whenever questions that rule out only a few nodes keep ranking first,** as free or much cheaper ones do. It also happens where there are no others, as when one node has very many leaves, or only the leaves can be tested. Then 100,000 nodes can take minutes.
 
