@@ -1,4 +1,8 @@
 // One search for one unknown node, an answer at a time.
+
+// locate.stet's line covers this file too, but without this one `stet add` still warns of guards.
+must not panic
+
 part proofs/search
 
 import ./candidates {
