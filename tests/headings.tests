@@ -1,5 +1,5 @@
 // Small machines whose inner nodes only group their parts.
-import locate { Next, Node, Question, Search, Side, Step }
+import locate { Answer, Next, Node, Question, Search, Side, Step }
 import ./samples { heading, lamp_as_heading, node, pump, start }
 
 fn asks(branch: Str, cost: Int, yes: (Int, Int), no: (Int, Int)) -> Next {
@@ -110,4 +110,58 @@ test "with no likelihoods to go by, only the candidates are equally likely" {
 
   expect (plan.expected_cost - 7.0 / 3.0).abs() < 1e-12
   expect plan.text().ends_with("Expected cost: 2.33")
+}
+
+test "a skip is accepted even if the question can't be asked, or was skipped already" {
+  var search = start(lamp_as_heading())
+  plan = search.plan()
+  search.skip("cord")
+  search.skip("lamp")
+  expect search.plan() == plan
+
+  search.skip("supply")
+  search.skip("supply")
+  expect search.plan().steps.map(step => step.branch) == ["bulb", "fuse"]
+  expect written_cost(search) == "5.00"
+}
+
+test "an answer about the root is refused if it's no, and tells us nothing if it's yes" {
+  var search = start(lamp_as_heading())
+  expect search.answer("lamp", false) fails :contradiction("lamp")
+  search.answer("lamp", true)
+  expect search.candidates() == ["supply", "fuse", "cord", "bulb"]
+  expect search.take_back() == Answer { branch: "lamp", is_under: true }
+  expect search.take_back() fails :no_answer
+}
+
+test "free questions come first, and the one that divides the likelihood better leads" {
+  parts = [node("a", "top", 5, 1), node("b", "top", 1, 0), node("c", "top", 4, 0)]
+  search = start([heading("top", none)] + parts)
+  expect search.plan().steps.map(step => step.branch) == ["c", "b"]
+  expect written_cost(search) == "0.00"
+}
+
+// One in forty is too few to be swept away, so the search has to pass over it in every call.
+test "one part that's ruled out among many is never counted" {
+  parts = List.filled_by(40, row => node("p{row + 1}", "top", row + 1))
+  var search = start([heading("top", none)] + parts)
+  search.rule_out("p40")
+  expect search.answer("p40", true) fails :contradiction("p40")
+  question = asks("p39", 1, yes: (1, 39), no: (38, 741))
+  plan = search.plan()
+  expect search.next() == question and plan.steps.size == 38 and written_cost(search) == "13.67"
+
+  search.answer("p39", false)
+  expect search.next() == asks("p38", 1, yes: (1, 38), no: (37, 703))
+  search.take_back()
+  expect search.next() == question and search.plan() == plan
+}
+
+test "a question about a ruled-out node can find the one candidate that's left under it" {
+  var search = start(lamp_as_heading())
+  search.rule_out("supply")
+  search.rule_out("fuse")
+  expect search.plan().steps
+    == [Step { branch: "supply", cost: 2, if_yes: :found("cord"), if_no: :found("bulb") }]
+  expect written_cost(search) == "2.00"
 }

@@ -1,7 +1,7 @@
 // Reads a plan's text back as a technician would, to check that it says what the plan does.
 import json
 import locate { Lead, Node, Plan, SearchError, Step, TreeError }
-import ./samples { LargeSketch, node, start }
+import ./samples { LargeSketch, lamp_as_heading, node, start }
 
 fn read_lead(text: Str) -> Lead {
   if text.strip_prefix("go to ") is some(number) {
@@ -56,6 +56,24 @@ test "the written plan reads back as the same plan, whatever the names" (
     cost = after(lines[lines.size - 1], "Expected cost: ").to_float() else panic("no expected cost")
     expect (cost - plan.expected_cost).abs() <= 0.005 + plan.expected_cost * 1e-15
   }
+}
+
+test "a plan with nothing to ask gives its outcome" {
+  var search = start(lamp_as_heading())
+  search.answer("supply", true)
+  search.answer("fuse", false)
+  expect search.plan().text().lines()
+    == [`Nothing to ask: it's one of "supply", "cord"`, "Expected cost: 0.00"]
+}
+
+test "the text doesn't show that a caller has moved the start" {
+  plan = start(lamp_as_heading()).plan()
+  expect Plan { ..plan, start: :step(1) }.text() == plan.text()
+}
+
+test "a name that's found is escaped, whether or not JSON requires it" {
+  expect start([node("a\u{202e}\n", none)]).plan().text().lines()[0]
+    == `Nothing to ask: it's "a\u202e\n"`
 }
 
 test "a name can't break a line, clear the screen or reverse the cost that follows it" {
