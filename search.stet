@@ -11,6 +11,7 @@ import ./candidates {
   outdoes, pruned, rejoined,
 }
 import ./plan { Lead, Plan, is_planned, plan_for }
+import ./pool { Pool }
 import ./quoting { quoted }
 import ./split { Amount, Side, Split }
 import ./tree { Tree }
@@ -39,45 +40,35 @@ SearchError is Shown {
   }
 }
 
-// An answer that hasn't been taken back. It keeps just the candidates that it dropped, and not all
-// that there were, so a search holds each node at most once however many answers it's given.
+// An answer that hasn't been taken back. It keeps just the nodes that it took from the pool, so a
+// search holds each node at most once however many answers it's given. Some of those nodes may have
+// been ruled out, before the answer or since, and they won't come back.
 type Standing { branch: Int, is_under: Bool, dropped: List<Int> }
-
-// Removing a node from a list moves all those after it, so one that's ruled out stays listed until
-// more than one in this many are stale. Then a single pass removes them all.
-const sweep_ratio = 16
 
 pub type Search {
   pub readonly tree: Tree,
-  listed: List<Int>,  // The candidates, and the stale nodes among them.
-  stale: Int,         // How many of the listed nodes have been ruled out.
+  pool: Pool,
   skipped: Set<Int>,
-  ruled_out: List<Bool>,    // By position.
   answers: List<Standing>,  // The latest is last.
 }
-  claim @ruled_out.size == @tree.nodes.size
-  claim are_candidates(@tree, @listed)
-  claim @stale == @listed.size - @remaining().size
-
-  // So there's always a candidate, and a pass over the list is little more than one over them.
-  claim @stale * sweep_ratio <= @listed.size
-  claim every node in @listed { not @tree.nodes[node].is_heading }
+  claim @pool.is_for(@tree)
+  claim every node in @pool.held() { not @tree.nodes[node].is_heading }
   claim every answer in @answers {
     0 <= answer.branch < @tree.nodes.size
       and is_side(@tree, answer.dropped, answer.branch, not answer.is_under)
-      and is_side(@tree, @listed, answer.branch, answer.is_under)
+      and is_side(@tree, @pool.held(), answer.branch, answer.is_under)
   }
 
   // The candidates are just the nodes that pass every answer. Each answer holds those that it was
   // the first to drop, and perhaps some that have been ruled out.
   claim every node in 0..@tree.nodes.size {
-    @remaining().has(node) == passes(@tree, @ruled_out, @answers, @answers.size, node)
+    @remaining().has(node) == passes(@tree, @pool.marks(), @answers, @answers.size, node)
   }
 
   claim every number, answer in @answers {
     every node in 0..@tree.nodes.size {
-      (answer.dropped.has(node) and not @ruled_out[node])
-        == (passes(@tree, @ruled_out, @answers, number, node)
+      (answer.dropped.has(node) and not @pool.marks()[node])
+        == (passes(@tree, @pool.marks(), @answers, number, node)
           and is_in_branch(@tree, answer.branch, node) != answer.is_under)
     }
   }
@@ -88,7 +79,7 @@ pub type Search {
         and (if (old self).is_ruled_out(name) { @is_ruled_out(name) })
     }
   }
-  claim every pub method except [rule_out] { identical(@ruled_out, old @ruled_out) }
+  claim every pub method except [rule_out] { identical(@pool.marks(), (old self).pool.marks()) }
   claim every pub method except [answer, take_back] { @standing() == (old self).standing() }
   claim every pub method except [take_back] {
     every name: Text {
@@ -107,10 +98,7 @@ pub fn Search.new(take tree: Tree) -> Search {
 
   claim result.standing().size == 0 and every name: Text { not result.is_ruled_out(name) }
 
-  var listed = List.filled_by(tree.nodes.size, position => position)
-  listed.retain(position => not tree.nodes[position].is_heading)
-  ruled_out = List.filled(tree.nodes.size, false)
-  Search { tree, listed, stale: 0, skipped: Set(), ruled_out, answers: [] }
+  Search { pool: Pool.new(tree), tree, skipped: Set(), answers: [] }
 }
 
 // Returns the best question, or the outcome if there's nothing left to ask.
@@ -145,7 +133,7 @@ pub fn Search.next(self) -> Next {
 
   claim if result is :undecided(names) { @are_in_tree_order(names) }
 
-  if best_question(@tree, @skipped, @positions_left()) is some(choice) {
+  if best_question(@tree, @skipped, @pool.positions()) is some(choice) {
     split = choice.split
     branch = @tree.nodes[choice.branch].name
     return :ask(Question { branch, cost: split.cost, yes: split.yes, no: split.no })
@@ -180,21 +168,9 @@ pub fn Search.answer(edit self, branch: Str, is_under: Bool) fails SearchError {
   }
 
   position = @tree.positions.get(branch) else fail SearchError.unknown_branch(branch)
-  var kept = pruned(@tree, @listed, position, is_under)
-  proof side_still_in(@tree, @listed, @ruled_out, position, is_under)
-  if @stale > 0 { sweep(edit kept, @ruled_out) }
-  prove kept == on_side(@tree, @remaining(), position, is_under)
-  prove every node in kept { @listed.has(node) and not @ruled_out[node] }
-  proof stay_candidates(@tree, on_side(@tree, @listed, position, is_under), @ruled_out)
-  if kept.is_empty() { fail SearchError.contradiction(branch) }
-  prove @remaining().has(kept[0]) and is_in_branch(@tree, position, kept[0]) == is_under
-  prove @tree.is_under(@tree.nodes[kept[0]].name, branch) == is_under
-  prove @could_answer(branch, is_under)
-  prove still_in(kept, @ruled_out) == kept
-  dropped = pruned(@tree, @listed, position, not is_under)
+  proof @could_answer_by_position(branch, is_under)
+  dropped = @pool.narrow(@tree, position, is_under) else fail SearchError.contradiction(branch)
   @answers.push(Standing { branch: position, is_under, dropped })
-  @listed = kept
-  @stale = 0
 }
 
 // Undoes the latest answer that hasn't been taken back, and returns it. A question that has been
@@ -214,17 +190,7 @@ pub fn Search.take_back(edit self) -> ignorable Answer fails SearchError {
   }
 
   last = @answers.pop() else fail SearchError.no_answer
-  proof stay_candidates(@tree, last.dropped, @ruled_out)
-  var restored = take last.dropped
-  sweep(edit restored, @ruled_out)
-  spec before = @listed
-  @listed = if last.is_under {
-    rejoined(@tree, last.branch, yes: @listed, no: restored)
-  } else {
-    rejoined(@tree, last.branch, yes: restored, no: @listed)
-  }
-
-  proof as_many_stale(before, restored, @listed, @ruled_out)
+  @pool.restore(@tree, last.branch, last.is_under, take last.dropped)
   proof @candidates_are_possible()
   Answer { branch: @tree.nodes[last.branch].name, is_under: last.is_under }
 }
@@ -271,18 +237,7 @@ pub fn Search.rule_out(edit self, name: Str) fails SearchError {
   }
 
   position = @tree.positions.get(name) else fail SearchError.unknown_branch(name)
-  if @ruled_out[position] { return }
-  proof one_fewer_still_in(@tree, @listed, @ruled_out, position)
-  if @listed.get(@listed.partition_point(node => node < position)) == position {
-    if @listed.size - @stale == 1 { fail SearchError.last_candidate(name) }
-    @stale += 1
-  }
-
-  @ruled_out[position] = true
-  if @stale * sweep_ratio > @listed.size {
-    sweep(edit @listed, @ruled_out)
-    @stale = 0
-  }
+  if not @pool.rule_out(position) { fail SearchError.last_candidate(name) }
 }
 
 // Returns the nodes that may still be the target, in tree order.
@@ -298,10 +253,11 @@ pub fn Search.candidates(self) -> List<Text> {
 
   claim @are_in_tree_order(result)
 
-  @positions_left().map(node => @tree.nodes[node].name)
+  @pool.positions().map(node => @tree.nodes[node].name)
 }
 
-// Returns all that this search would ask from here on, if nothing more is skipped.
+// Returns all that this search would ask from here on, if it's given only the answers to those
+// questions. A skip, ruling out, taking back or an answer to another question can outdate the plan.
 pub fn Search.plan(self) -> Plan {
   claim terminates
   claim never panics
@@ -309,21 +265,5 @@ pub fn Search.plan(self) -> Plan {
   claim every step in result.steps { @may_ask(step.branch) }
   claim result.is_well_formed() and result.steps.size < @remaining().size
 
-  plan_for(@tree, @skipped, @positions_left())
-}
-
-// Returns the candidates' positions, without the stale nodes.
-fn Search.positions_left(self) -> List<Int> {
-  claim result == @remaining() and are_candidates(@tree, result)
-
-  var left = copy @listed
-  if @stale > 0 { sweep(edit left, @ruled_out) }
-  left
-}
-
-fn sweep(edit nodes: List<Int>, ruled_out: [Bool]) {
-  proved require every node in nodes { 0 <= node < ruled_out.size }
-  claim nodes == still_in(old nodes, ruled_out)
-
-  nodes.retain(node => not ruled_out[node])
+  plan_for(@tree, @skipped, @pool.positions())
 }

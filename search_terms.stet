@@ -1,16 +1,8 @@
 // The terms that a search's claims are written in. None of this is built.
 part of search
 
-spec fn still_in(nodes: [Int], ruled_out: [Bool]) -> [Int] {
-  claim every node: Int {
-    result.has(node) == (nodes.has(node) and ruled_out.get(node) == false)
-  }
-
-  nodes.filter(node => ruled_out.get(node) == false)
-}
-
 // The candidates' positions, in rising order.
-spec fn Search.remaining(self) -> [Int] { still_in(@listed, @ruled_out) }
+spec fn Search.remaining(self) -> [Int] { @pool.remaining() }
 
 pub spec fn Search.is_candidate(self, name: Str) -> Bool {
   @tree.positions.get(name) is some(position) and @remaining().has(position)
@@ -22,7 +14,7 @@ pub spec fn Search.standing(self) -> [Answer] {
 }
 
 pub spec fn Search.is_ruled_out(self, name: Str) -> Bool {
-  @tree.positions.get(name) is some(position) and @ruled_out[position]
+  @tree.positions.get(name) is some(position) and @pool.marks()[position]
 }
 
 // Whether a node could be the target, going only by what has been said and not taken back.
@@ -37,7 +29,7 @@ pub spec fn Search.is_possible(self, name: Str) -> Bool {
 pub spec fn Search.is_ahead_of(self, earlier: Search, count: Int) -> Bool {
   identical(@tree, earlier.tree)
     and identical(@skipped, earlier.skipped)
-    and identical(@ruled_out, earlier.ruled_out)
+    and identical(@pool.marks(), earlier.pool.marks())
     and @answers.size == earlier.answers.size + count
     and earlier.answers.is_prefix_of(@answers)
 }
