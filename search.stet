@@ -150,7 +150,10 @@ pub fn Search.answer(edit self, branch: Str, is_under: Bool) fails SearchError {
   claim never panics
   claim succeeds == (@tree.positions.has(branch) and (old self).could_answer(branch, is_under))
   claim if fails { identical(self, old self) }
-  claim if fails error { @is_reason(error, branch) }
+  claim if fails error {
+    @is_reason(error, branch) and error is not :last_candidate(_)
+  }
+
   claim identical(@skipped, old @skipped)
   claim if succeeds {
     @standing() == (old self).standing() + [Answer { branch, is_under }]
@@ -179,7 +182,8 @@ pub fn Search.take_back(edit self) -> ignorable Answer fails SearchError {
   claim terminates
   claim never panics
   claim succeeds == ((old self).standing().size > 0)
-  claim if fails error { error == :no_answer and identical(self, old self) }
+  claim if fails { identical(self, old self) }
+  claim if fails error { @is_reason(error, none) }
   claim if succeeds { (old self).standing() == @standing() + [result] }
   claim identical(@skipped, old @skipped)
   claim every name: Text { @is_candidate(name) == @is_possible(name) }
@@ -201,6 +205,7 @@ pub fn Search.skip(edit self, branch: Str) fails SearchError {
   claim terminates
   claim never panics
   claim succeeds == @tree.positions.has(branch)
+  claim if fails { identical(self, old self) }
   claim if fails error { @is_reason(error, branch) }
   claim every name: Text {
     @is_skipped(name) == ((old self).is_skipped(name) or (succeeds and name == branch))
@@ -219,11 +224,8 @@ pub fn Search.rule_out(edit self, name: Str) fails SearchError {
   claim terminates
   claim never panics
   claim succeeds == (@tree.positions.has(name) and not (old self).is_last_candidate(name))
-  claim if fails error {
-    error == if @tree.positions.has(name) { :last_candidate(name) } else { :unknown_branch(name) }
-  }
-
   claim if fails { identical(self, old self) }
+  claim if fails error { @is_reason(error, name) and error is not :contradiction(_) }
   claim if not (old self).is_candidate(name) { @remaining() == (old self).remaining() }
   claim identical(@skipped, old @skipped)
   claim if succeeds {

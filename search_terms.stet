@@ -70,13 +70,14 @@ pub spec fn Search.could_answer(self, branch: Str, is_under: Bool) -> Bool {
   any node in @remaining() { @tree.is_under(@tree.nodes[node].name, branch) == is_under }
 }
 
-// Whether an answer's or a skip's error names the branch, and calls it unknown just when it isn't
-// in the tree.
-pub spec fn Search.is_reason(self, error: SearchError, branch: Str) -> Bool {
+// Whether an error is true of this search, and names the node that the call was about, if any.
+pub spec fn Search.is_reason(self, error: SearchError, subject: Str?) -> Bool {
   match error {
-    :unknown_branch(name) => name == branch and not @tree.positions.has(branch)
-    :contradiction(name) => name == branch and @tree.positions.has(branch)
-    :last_candidate(_) | :no_answer => false
+    :unknown_branch(name) => subject == name and not @tree.positions.has(name)
+    :contradiction(name) =>
+      subject == name and @tree.positions.has(name) and not @is_separated_by(name)
+    :last_candidate(name) => subject == name and @is_last_candidate(name)
+    :no_answer => subject is none and @standing().size == 0
   }
 }
 
