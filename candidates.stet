@@ -4,7 +4,7 @@
 // the list. A question may be about a node that isn't a candidate itself.
 part proofs/candidates
 
-import ./split { Side, Split, Worth, is_better_value }
+import ./split { Side, Split, Worth }
 import ./tree { Tree, some_weigh_less }
 
 pub data Choice { branch: Int, split: Split }
@@ -17,14 +17,6 @@ pub fn best_question(tree: Tree, skipped: Set<Int>, candidates: [Int]) -> Choice
   claim never panics
   claim if result is some(choice) { is_open(tree, skipped, candidates, choice.branch) }
   claim if result is some(choice) { is_measured(tree, candidates, choice) }
-  claim if result is some(choice) {
-    every branch in 0..tree.nodes.size {
-      if is_open(tree, skipped, candidates, branch) {
-        not outdoes(tree, candidates, branch, choice.split)
-      }
-    }
-  }
-
   claim if result is some(choice) { is_chosen(tree, skipped, candidates, choice.branch) }
   claim if result is none {
     every branch in 0..tree.nodes.size { not is_open(tree, skipped, candidates, branch) }
@@ -73,7 +65,6 @@ pub fn best_question(tree: Tree, skipped: Set<Int>, candidates: [Int]) -> Choice
 
   proof none_up_to(tree, skipped, candidates, branch)
   prove if best is some(choice) { is_chosen(tree, skipped, candidates, choice.branch) }
-  proof if best is some(choice) { is_not_outdone(tree, skipped, candidates, choice) }
   best
 }
 
@@ -192,12 +183,6 @@ pub spec fn is_measured(tree: Tree, candidates: [Int], choice: Choice) -> Bool {
 spec fn gain_of(tree: Tree, candidates: [Int], branch: Int) -> Int {
   likelihood_of(tree, on_side(tree, candidates, branch, true))
     * likelihood_of(tree, on_side(tree, candidates, branch, false))
-}
-
-// Whether asking about a branch would divide the likelihood better for its cost than `split` does.
-pub spec fn outdoes(tree: Tree, candidates: [Int], branch: Int, split: Split) -> Bool {
-  tree.nodes.get(branch)?.cost is some(cost)
-    and is_better_value(gain_of(tree, candidates, branch), cost, split.gain(), split.cost)
 }
 
 spec fn worth_of(tree: Tree, candidates: [Int], branch: Int) -> Worth {

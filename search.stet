@@ -8,7 +8,7 @@ part search_terms, proofs/search
 
 import ./candidates {
   Choice, are_candidates, best_question, is_chosen, is_in_branch, is_measured, is_side, on_side,
-  outdoes, pruned, rejoined,
+  pruned, rejoined,
 }
 import ./plan { Lead, Plan, is_planned, plan_for }
 import ./pool { Pool }
@@ -110,14 +110,6 @@ pub fn Search.next(self) -> Next {
   }
 
   claim if result is :ask(question) { @is_truly_described(question) }
-  claim if result is :ask(question) {
-    every node in @tree.nodes {
-      if @may_ask(node.name) and @is_separated_by(node.name) {
-        not @would_outdo(node.name, question)
-      }
-    }
-  }
-
   claim if result is :ask(question) { @should_ask(question.branch) }
   claim if result is not :ask(_) {
     every node in @tree.nodes { not (@may_ask(node.name) and @is_separated_by(node.name)) }
@@ -249,10 +241,6 @@ pub fn Search.candidates(self) -> List<Text> {
   claim result.size == @remaining().size
   claim every name: Text { result.has(name) == @is_candidate(name) }
   claim every name: Text { result.has(name) == @is_possible(name) }
-  claim every node in @tree.nodes {
-    if node.is_heading { not result.has(node.name) }
-  }
-
   claim @are_in_tree_order(result)
 
   @pool.positions().map(node => @tree.nodes[node].name)

@@ -93,11 +93,6 @@ pub spec fn Search.is_truly_described(self, question: Question) -> Bool {
     and is_measured(@tree, @remaining(), Choice { branch, split: question.split() })
 }
 
-pub spec fn Search.would_outdo(self, branch: Str, question: Question) -> Bool {
-  @tree.positions.get(branch) is some(position)
-    and outdoes(@tree, @remaining(), position, question.split())
-}
-
 // Whether this is the best of the open questions, once ties are broken.
 pub spec fn Search.should_ask(self, branch: Str) -> Bool {
   @tree.positions.get(branch) is some(position)

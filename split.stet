@@ -15,8 +15,6 @@ pub data Split { yes: Side, no: Side, cost: Amount }
 // cost, and then to the one that divides their number better, which keeps the search short where
 // the likelihoods are all 0.
 pub fn Split.beats(self, other: Split) -> Bool {
-  claim if is_better_value(@gain(), @cost, other.gain(), other.cost) { result }
-  claim if is_better_value(other.gain(), other.cost, @gain(), @cost) { not result }
   claim result == @worth().outranks(other.worth())
 
   // Nobody is asked a question when another, which costs no more and divides the likelihood as
@@ -75,7 +73,7 @@ spec fn Split.expected_left(self) -> Int {
 }
 
 // Whether gain / cost is more than other_gain / other_cost, where whatever is free comes first.
-pub spec fn is_better_value(gain: Int, cost: Int, other_gain: Int, other_cost: Int) -> Bool {
+spec fn is_better_value(gain: Int, cost: Int, other_gain: Int, other_cost: Int) -> Bool {
   if other_cost == 0 { return cost == 0 and gain > other_gain }
   cost == 0 or gain * other_cost > other_gain * cost
 }

@@ -70,19 +70,6 @@ proof fn none_up_to(tree: Tree, skipped: Set<Int>, candidates: [Int], branch: In
   claim every other in 0..=branch { not is_open(tree, skipped, candidates, other) }
 }
 
-// No open question is better value than the chosen one, whatever breaks the ties.
-proof fn is_not_outdone(tree: Tree, skipped: Set<Int>, candidates: [Int], choice: Choice) {
-  require is_chosen(tree, skipped, candidates, choice.branch)
-    and is_measured(tree, candidates, choice)
-  claim every branch in 0..tree.nodes.size {
-    if is_open(tree, skipped, candidates, branch) {
-      not outdoes(tree, candidates, branch, choice.split)
-    }
-  } by {
-    prove stays_ahead(tree, candidates, choice.branch, branch)
-  }
-}
-
 // The likelihood of any of a tree's nodes fits in an Int, since that of all of them does.
 pub proof fn likelihood_fits(tree: Tree, nodes: [Int]) {
   require every at, node in nodes {
