@@ -180,11 +180,6 @@ pub spec fn is_measured(tree: Tree, candidates: [Int], choice: Choice) -> Bool {
     and describes(choice.split.no, tree, on_side(tree, candidates, choice.branch, false))
 }
 
-spec fn gain_of(tree: Tree, candidates: [Int], branch: Int) -> Int {
-  likelihood_of(tree, on_side(tree, candidates, branch, true))
-    * likelihood_of(tree, on_side(tree, candidates, branch, false))
-}
-
 spec fn worth_of(tree: Tree, candidates: [Int], branch: Int) -> Worth {
   opaque
 
@@ -193,9 +188,9 @@ spec fn worth_of(tree: Tree, candidates: [Int], branch: Int) -> Worth {
   yes = on_side(tree, candidates, branch, true)
   no = on_side(tree, candidates, branch, false)
   Worth {
-    gain: gain_of(tree, candidates, branch),
-    ruled_out: likelihood_of(tree, yes) * no.size + likelihood_of(tree, no) * yes.size,
-    spread: yes.size * no.size,
+    likelihood_product: likelihood_of(tree, yes) * likelihood_of(tree, no),
+    cross_product: likelihood_of(tree, yes) * no.size + likelihood_of(tree, no) * yes.size,
+    count_product: yes.size * no.size,
     cost: tree.nodes.get(branch)?.cost else 0,
   }
 }

@@ -19,7 +19,7 @@ pub fn Split.beats(self, other: Split) -> Bool {
 
   // Nobody is asked a question when another, which costs no more and divides the likelihood as
   // well, is expected to leave fewer candidates.
-  claim if @has_same_whole(other) and @cost <= other.cost and @gain() >= other.gain() {
+  claim if @has_same_whole(other) and @cost <= other.cost and @divides_as_evenly_as(other) {
     if @expected_left() < other.expected_left() { result }
   } by {
     if @expected_left() < other.expected_left() { leaving_fewer_wins(self, other) }
@@ -38,7 +38,8 @@ pub fn Split.beats(self, other: Split) -> Bool {
 
 fn Split.likelihood_product(self) -> i128 { i128(@yes.likelihood) * @no.likelihood }
 
-// Each answer rules out the candidates on the other side, and is as likely as those on its own.
+// How many candidates the answer is expected to rule out, times their whole likelihood. Each answer
+// rules out those on the other side, and is as likely as those on its own.
 fn Split.cross_product(self) -> i128 {
   i128(@yes.likelihood) * @no.count + i128(@no.likelihood) * @yes.count
 }
@@ -60,7 +61,11 @@ fn compare_fractions(a: i128, b: Int, c: i128, d: Int) -> i128 {
   if wholes != 0 { wholes } else { (a % b) * d - (c % d) * b }
 }
 
-pub spec fn Split.gain(self) -> Int { @yes.likelihood * @no.likelihood }
+// The claims above are written in these terms.
+
+spec fn Split.divides_as_evenly_as(self, other: Split) -> Bool {
+  @worth().likelihood_product >= other.worth().likelihood_product
+}
 
 spec fn Split.has_same_whole(self, other: Split) -> Bool {
   @yes.count + @no.count == other.yes.count + other.no.count
@@ -72,30 +77,36 @@ spec fn Split.expected_left(self) -> Int {
   @yes.likelihood * @yes.count + @no.likelihood * @no.count
 }
 
-// Whether gain / cost is more than other_gain / other_cost, where whatever is free comes first.
-spec fn is_better_value(gain: Int, cost: Int, other_gain: Int, other_cost: Int) -> Bool {
-  if other_cost == 0 { return cost == 0 and gain > other_gain }
-  cost == 0 or gain * other_cost > other_gain * cost
+// Whether one measure is more for its cost than another is, where whatever is free comes first.
+spec fn is_better_value(measure: Int, cost: Int, other_measure: Int, other_cost: Int) -> Bool {
+  if other_cost == 0 { return cost == 0 and measure > other_measure }
+  cost == 0 or measure * other_cost > other_measure * cost
 }
 
-// All that a question is ranked by. `gain` is yes * no in likelihoods, and `spread` is in counts.
-// `ruled_out` is how many candidates the answer is expected to rule out, times their likelihood.
-pub spec data Worth { gain: Int, ruled_out: Int, spread: Int, cost: Int }
+// All that a question is ranked by. These are the code's three measures, but they're worked out
+// apart from it, so that one slip can't change both.
+pub spec data Worth { likelihood_product: Int, cross_product: Int, count_product: Int, cost: Int }
 
 pub spec fn Split.worth(self) -> Worth {
   Worth {
-    gain: @gain(),
-    ruled_out: @yes.likelihood * @no.count + @no.likelihood * @yes.count,
-    spread: @yes.count * @no.count,
+    likelihood_product: @yes.likelihood * @no.likelihood,
+    cross_product: @yes.likelihood * @no.count + @no.likelihood * @yes.count,
+    count_product: @yes.count * @no.count,
     cost: @cost,
   }
 }
 
 // Of the three measures, the first that doesn't tie for its cost decides.
 pub spec fn Worth.outranks(self, other: Worth) -> Bool {
-  if is_better_value(@gain, @cost, other.gain, other.cost) { return true }
-  if is_better_value(other.gain, other.cost, @gain, @cost) { return false }
-  if is_better_value(@ruled_out, @cost, other.ruled_out, other.cost) { return true }
-  if is_better_value(other.ruled_out, other.cost, @ruled_out, @cost) { return false }
-  is_better_value(@spread, @cost, other.spread, other.cost)
+  if is_better_value(@likelihood_product, @cost, other.likelihood_product, other.cost) {
+    return true
+  }
+
+  if is_better_value(other.likelihood_product, other.cost, @likelihood_product, @cost) {
+    return false
+  }
+
+  if is_better_value(@cross_product, @cost, other.cross_product, other.cost) { return true }
+  if is_better_value(other.cross_product, other.cost, @cross_product, @cost) { return false }
+  is_better_value(@count_product, @cost, other.count_product, other.cost)
 }

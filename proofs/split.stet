@@ -12,7 +12,7 @@ proof fn wholes_decide(a: Int, b: Int, c: Int, d: Int) {
 // The candidates that aren't left are ruled out, so to leave fewer at no more cost is to rank
 // higher.
 proof fn leaving_fewer_wins(a: Split, b: Split) {
-  require a.has_same_whole(b) and a.cost <= b.cost and a.gain() >= b.gain()
+  require a.has_same_whole(b) and a.cost <= b.cost and a.divides_as_evenly_as(b)
   require a.expected_left() < b.expected_left()
   claim a.worth().outranks(b.worth())
 }

@@ -70,28 +70,30 @@ fn Model.side(self, branch: Str, answer: Bool) -> Side {
 
 pub fn exact(number: Int) -> big.Integer { big.Integer.from_int(number) }
 
+fn likelihood_product(question: Question) -> big.Integer {
+  exact(question.yes.likelihood).mul_int(question.no.likelihood)
+}
+
 // How many candidates a question is expected to rule out, times their whole likelihood.
-fn ruled_out(question: Question) -> big.Integer {
+fn cross_product(question: Question) -> big.Integer {
   if_yes = exact(question.yes.likelihood).mul_int(question.no.count)
   if_no = exact(question.no.likelihood).mul_int(question.yes.count)
   if_yes.add(if_no)
+}
+
+fn count_product(question: Question) -> big.Integer {
+  exact(question.yes.count * question.no.count)
 }
 
 // The fractions are compared by multiplying them out, in numbers that can't overflow.
 fn is_better(a: Question, b: Question) -> Bool {
   if (a.cost == 0) != (b.cost == 0) { return a.cost == 0 }
   (a_cost, b_cost) = if a.cost == 0 { (1, 1) } else { (Int(a.cost), Int(b.cost)) }
-  order = exact(a.yes.likelihood)
-    .mul_int(a.no.likelihood)
-    .mul_int(b_cost)
-    .compare(exact(b.yes.likelihood).mul_int(b.no.likelihood).mul_int(a_cost))
+  order = likelihood_product(a).mul_int(b_cost).compare(likelihood_product(b).mul_int(a_cost))
   if order != 0 { return order > 0 }
-  tie_order = ruled_out(a).mul_int(b_cost).compare(ruled_out(b).mul_int(a_cost))
+  tie_order = cross_product(a).mul_int(b_cost).compare(cross_product(b).mul_int(a_cost))
   if tie_order != 0 { return tie_order > 0 }
-  exact(a.yes.count * a.no.count)
-      .mul_int(b_cost)
-      .compare(exact(b.yes.count * b.no.count).mul_int(a_cost))
-    > 0
+  count_product(a).mul_int(b_cost).compare(count_product(b).mul_int(a_cost)) > 0
 }
 
 // This tries every node in the tree, whether or not it's a candidate.
