@@ -1,6 +1,6 @@
 // Small machines whose inner nodes only group their parts.
 import locate { Answer, Next, Node, Question, Search, Side, Step }
-import ./samples { heading, lamp_as_heading, node, pump, start }
+import ./samples { heading, lamp, node, pump, start }
 
 fn asks(branch: Str, cost: Int, yes: (Int, Int), no: (Int, Int)) -> Next {
   :ask(Question {
@@ -65,7 +65,7 @@ test "a heading wins a tie if it's the first in tree order" {
 }
 
 test "a plan still asks about a node that's ruled out, but never finds it" {
-  var search = start(lamp_as_heading())
+  var search = start(lamp())
   expect written_cost(search) == "4.00"
   expect search.plan().steps.any(step => step.if_no == :undecided(["supply", "cord"]))
 
@@ -84,7 +84,7 @@ test "a plan still asks about a node that's ruled out, but never finds it" {
 }
 
 test "any node in the tree can be ruled out, except for the last candidate" {
-  var search = start(lamp_as_heading())
+  var search = start(lamp())
   search.rule_out("supply")
   search.answer("supply", true)
   for name in ["supply", "lamp", "bulb"] {
@@ -113,7 +113,7 @@ test "with no likelihoods to go by, only the candidates are equally likely" {
 }
 
 test "a skip is accepted even if the question can't be asked, or was skipped already" {
-  var search = start(lamp_as_heading())
+  var search = start(lamp())
   plan = search.plan()
   search.skip("cord")
   search.skip("lamp")
@@ -126,7 +126,7 @@ test "a skip is accepted even if the question can't be asked, or was skipped alr
 }
 
 test "an answer about the root is refused if it's no, and tells us nothing if it's yes" {
-  var search = start(lamp_as_heading())
+  var search = start(lamp())
   expect search.answer("lamp", false) fails :contradiction("lamp")
   search.answer("lamp", true)
   expect search.candidates() == ["supply", "fuse", "cord", "bulb"]
@@ -158,7 +158,7 @@ test "one part that's ruled out among many is never counted" {
 }
 
 test "a question about a ruled-out node can find the one candidate that's left under it" {
-  var search = start(lamp_as_heading())
+  var search = start(lamp())
   search.rule_out("supply")
   search.rule_out("fuse")
   expect search.plan().steps

@@ -1,10 +1,10 @@
 // Writes plans as JSON, as a program that imports the package would.
 import json
 import locate { Node, Plan }
-import ./samples { LargeSketch, lamp_as_heading, node, start }
+import ./samples { LargeSketch, lamp, node, start }
 
 test "a whole plan is written as JSON" {
-  expect json.encode(start(lamp_as_heading()).plan())
+  expect json.encode(start(lamp()).plan())
     == `{"start":{"step":0},"steps":[`
       + `{"branch":"supply","cost":2,"if_yes":{"step":1},"if_no":{"found":"bulb"}},`
       + `{"branch":"fuse","cost":4,"if_yes":{"found":"fuse"},`
@@ -12,7 +12,7 @@ test "a whole plan is written as JSON" {
 }
 
 test "a plan with nothing to ask has its outcome as its start" {
-  var search = start(lamp_as_heading())
+  var search = start(lamp())
   search.answer("supply", true)
   search.answer("fuse", false)
   expect json.encode(search.plan())
@@ -28,7 +28,7 @@ test "a name is escaped only as far as JSON requires" {
 }
 
 test "a start that a caller has moved is written as it is" {
-  plan = Plan { ..start(lamp_as_heading()).plan(), start: :step(1) }
+  plan = Plan { ..start(lamp()).plan(), start: :step(1) }
   expect json.encode(plan).starts_with(`{"start":{"step":1},`)
 }
 

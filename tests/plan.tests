@@ -1,10 +1,10 @@
 import big
 import locate { Lead, Node, Plan, Search, Step }
 import ./model { Model, exact }
-import ./samples { LargeSketch, Scale, Sketch, heading, lamp, node, start }
+import ./samples { LargeSketch, Scale, Sketch, heading, lamp_as_part, node, start }
 
 test "a plan has every question, and its expected cost" {
-  plan = start(lamp()).plan()
+  plan = start(lamp_as_part()).plan()
   expect plan.start == :step(0)
   expect plan.steps == [
     Step { branch: "supply", cost: 2, if_yes: :step(1), if_no: :step(2) },
@@ -42,7 +42,7 @@ test "the largest likelihoods and costs don't overflow" {
 }
 
 test "a plan is written out as numbered questions" {
-  expect "{start(lamp()).plan()}" == """
+  expect "{start(lamp_as_part()).plan()}" == """
     1. Is it at or under "supply"? (cost 2)
        yes: go to 2
        no: go to 3

@@ -16,9 +16,10 @@ pub fn proposed(search: Search) -> Text? {
   if search.next() is :ask(question) { question.branch } else { none }
 }
 
+// This is the README's lamp.
 pub fn lamp() -> List<Node> {
   [
-    node("lamp", none, 0, none),
+    heading("lamp", none),
     node("supply", "lamp", 1, 2),
     node("fuse", "supply", 3, 4),
     node("cord", "supply", 1, none),
@@ -26,9 +27,8 @@ pub fn lamp() -> List<Node> {
   ]
 }
 
-pub fn lamp_as_heading() -> List<Node> {
-  lamp().map(each => Node { ..each, is_heading: each.name == "lamp" })
-}
+// Here the lamp itself is a candidate too, with a likelihood of 0.
+pub fn lamp_as_part() -> List<Node> { lamp().map(each => Node { ..each, is_heading: false }) }
 
 pub fn pump() -> List<Node> {
   [heading("pump", none), node("seal", "pump", 9, 5), node("motor", "pump", 1, 60)]

@@ -1,10 +1,10 @@
 import locate { Node, Question, Search, SearchError, Side }
 import random
 import ./model { Model }
-import ./samples { LargeSketch, Sketch, lamp, node, proposed, start }
+import ./samples { LargeSketch, Sketch, lamp_as_part, node, proposed, start }
 
 test "answers narrow the search down to one node" {
-  var search = start(lamp())
+  var search = start(lamp_as_part())
   half = Side { count: 3, likelihood: 5 }
   expect search.next()
     == :ask(Question { branch: "supply", cost: 2, yes: half, no: Side { ..half, count: 2 } })
@@ -15,14 +15,14 @@ test "answers narrow the search down to one node" {
 }
 
 test "candidates that nothing separates are all returned" {
-  var search = start(lamp())
+  var search = start(lamp_as_part())
   search.answer("supply", true)
   search.answer("fuse", false)
   expect search.next() == :undecided(["supply", "cord"])
 }
 
 test "a node with no likelihood can still be found" {
-  var search = start(lamp())
+  var search = start(lamp_as_part())
   search.answer("supply", false)
   expect proposed(search) == "bulb"
   search.answer("bulb", false)
@@ -36,7 +36,7 @@ test "a branch inside one that can't be tested is still asked about" {
 expect start([node("only", none)]).next() == :found("only")
 
 test "an answer that's refused changes nothing" {
-  var search = start(lamp())
+  var search = start(lamp_as_part())
   search.answer("supply", true)
   expect search.answer("bulb", true) fails :contradiction("bulb")
   expect search.answer("supply", false) fails :contradiction("supply")
@@ -45,7 +45,7 @@ test "an answer that's refused changes nothing" {
 }
 
 test "a skipped question isn't asked again, even when it's the only one that would help" {
-  var search = start(lamp())
+  var search = start(lamp_as_part())
   search.skip("supply")
   expect search.candidates().size == 5 and proposed(search) == "bulb"
   search.answer("bulb", false)
@@ -58,12 +58,12 @@ test "a skipped question isn't asked again, even when it's the only one that wou
 }
 
 test "only a node in the tree can be skipped" {
-  var search = start(lamp())
+  var search = start(lamp_as_part())
   expect search.skip("shade") fails :unknown_branch("shade")
 }
 
 test "ruling out a node keeps those under it, and its question" {
-  var search = start(lamp())
+  var search = start(lamp_as_part())
   search.rule_out("supply")
   expect search.candidates() == ["lamp", "fuse", "cord", "bulb"]
   yes = Side { count: 2, likelihood: 4 }
@@ -72,14 +72,14 @@ test "ruling out a node keeps those under it, and its question" {
 }
 
 test "ruling out a node affects no other search on the tree" {
-  var search = start(lamp())
+  var search = start(lamp_as_part())
   earlier = search
   search.rule_out("supply")
   expect earlier.candidates().has("supply") and Search.new(search.tree).candidates().has("supply")
 }
 
 test "an answer that only a ruled-out node agrees with is refused" {
-  var search = start(lamp())
+  var search = start(lamp_as_part())
   search.rule_out("bulb")
   expect search.answer("bulb", true) fails :contradiction("bulb")
   expect search.candidates() == ["lamp", "supply", "fuse", "cord"]

@@ -1,6 +1,6 @@
 // Taking back answers about a lamp.
 import locate { Answer, Question, Side }
-import ./samples { lamp_as_heading, proposed, start }
+import ./samples { lamp, proposed, start }
 
 const all_parts: List<Text> = ["supply", "fuse", "cord", "bulb"]
 
@@ -8,7 +8,7 @@ fn yes_to(branch: Str) -> Answer { Answer { branch, is_under: true } }
 fn no_to(branch: Str) -> Answer { Answer { branch, is_under: false } }
 
 test "a wrong answer is taken back, and the right one is then accepted" {
-  var search = start(lamp_as_heading())
+  var search = start(lamp())
   plan = search.plan()
   search.answer("supply", false)
   expect search.next() == :found("bulb")
@@ -26,7 +26,7 @@ test "a wrong answer is taken back, and the right one is then accepted" {
 }
 
 test "answers are taken back from the last to the first, even once it's undecided" {
-  var search = start(lamp_as_heading())
+  var search = start(lamp())
   search.answer("supply", true)
   search.answer("fuse", false)
   expect search.next() == :undecided(["supply", "cord"])
@@ -40,13 +40,13 @@ test "answers are taken back from the last to the first, even once it's undecide
 }
 
 test "a new search has no answer to take back" {
-  var search = start(lamp_as_heading())
+  var search = start(lamp())
   expect search.take_back() fails :no_answer
   expect proposed(search) == "supply"
 }
 
 test "a refused answer doesn't count" {
-  var search = start(lamp_as_heading())
+  var search = start(lamp())
   search.answer("supply", true)
   expect search.answer("bulb", true) fails :contradiction("bulb")
   expect search.answer("plug", false) fails :unknown_branch("plug")
@@ -55,7 +55,7 @@ test "a refused answer doesn't count" {
 }
 
 test "an answer that told us nothing new counts" {
-  var search = start(lamp_as_heading())
+  var search = start(lamp())
   search.answer("supply", true)
   search.answer("bulb", false)
   expect search.take_back() == no_to("bulb")
@@ -63,7 +63,7 @@ test "an answer that told us nothing new counts" {
 }
 
 test "answers to questions that weren't proposed count, and others can follow a taking back" {
-  var search = start(lamp_as_heading())
+  var search = start(lamp())
   search.answer("cord", false)
   search.answer("bulb", false)
   expect search.candidates() == ["supply", "fuse"]
@@ -78,7 +78,7 @@ test "answers to questions that weren't proposed count, and others can follow a 
 }
 
 test "a copy takes back an earlier answer, and the original keeps its own" {
-  var search = start(lamp_as_heading())
+  var search = start(lamp())
   search.answer("supply", true)
   var other = copy search
   expect other.take_back() == yes_to("supply")
@@ -87,7 +87,7 @@ test "a copy takes back an earlier answer, and the original keeps its own" {
 }
 
 test "a question that was skipped after an answer stays skipped" {
-  var search = start(lamp_as_heading())
+  var search = start(lamp())
   search.answer("supply", true)
   search.skip("supply")
   expect search.take_back() == yes_to("supply")
@@ -97,7 +97,7 @@ test "a question that was skipped after an answer stays skipped" {
 }
 
 test "a skip that outlasts an answer changes the plan" {
-  var search = start(lamp_as_heading())
+  var search = start(lamp())
   search.answer("supply", true)
   search.skip("fuse")
   search.take_back()
@@ -108,7 +108,7 @@ test "a skip that outlasts an answer changes the plan" {
 
 test "a node that was ruled out after an answer stays out, even if that answer had dropped it" {
   name = each("supply", "fuse", "cord", "bulb")
-  var search = start(lamp_as_heading())
+  var search = start(lamp())
   search.answer("supply", true)
   search.rule_out(name)
   expect search.take_back() == yes_to("supply")
@@ -117,7 +117,7 @@ test "a node that was ruled out after an answer stays out, even if that answer h
 }
 
 test "a refused ruling out doesn't keep the node from coming back later" {
-  var search = start(lamp_as_heading())
+  var search = start(lamp())
   search.answer("bulb", true)
   expect search.rule_out("bulb") fails :last_candidate("bulb")
   search.take_back()
@@ -127,7 +127,7 @@ test "a refused ruling out doesn't keep the node from coming back later" {
 }
 
 test "a node that's ruled out while an answer has dropped it isn't counted once that's taken back" {
-  var search = start(lamp_as_heading())
+  var search = start(lamp())
   search.answer("supply", false)
   search.rule_out("fuse")
   expect search.rule_out("bulb") fails :last_candidate("bulb")

@@ -1,7 +1,7 @@
 // Reads a plan's text back as a technician would, to check that it says what the plan does.
 import json
 import locate { Lead, Node, Plan, SearchError, Step, TreeError }
-import ./samples { LargeSketch, lamp_as_heading, node, start }
+import ./samples { LargeSketch, lamp, node, start }
 
 fn read_lead(text: Str) -> Lead {
   if text.strip_prefix("go to ") is some(number) {
@@ -59,7 +59,7 @@ test "the written plan reads back as the same plan, whatever the names" (
 }
 
 test "a plan with nothing to ask gives its outcome" {
-  var search = start(lamp_as_heading())
+  var search = start(lamp())
   search.answer("supply", true)
   search.answer("fuse", false)
   expect search.plan().text().lines()
@@ -67,7 +67,7 @@ test "a plan with nothing to ask gives its outcome" {
 }
 
 test "the text doesn't show that a caller has moved the start" {
-  plan = start(lamp_as_heading()).plan()
+  plan = start(lamp()).plan()
   expect Plan { ..plan, start: :step(1) }.text() == plan.text()
 }
 
