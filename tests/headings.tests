@@ -1,24 +1,14 @@
 // Small machines whose inner nodes only group their parts.
-import locate { Answer, Next, Node, Question, Search, Side, Step }
-import ./samples { heading, lamp, node, pump, start }
-
-fn asks(branch: Str, cost: Int, yes: (Int, Int), no: (Int, Int)) -> Next {
-  :ask(Question {
-    branch,
-    cost,
-    yes: Side { count: yes.0, likelihood: yes.1 },
-    no: Side { count: no.0, likelihood: no.1 },
-  })
-}
-
-fn written_cost(search: Search) -> Text { search.plan().expected_cost.to_fixed(2) }
+import locate { Node, Search, Step }
+import ./helpers { asks, branches_of, start, written_cost, yes_to }
+import ./samples { heading, lamp, lamp_parts, node, pump }
 
 test "once the seal is cleared, the motor is found without a test" {
   var search = start(pump())
   expect search.candidates() == ["seal", "motor"]
   expect search.plan().steps
     == [Step { branch: "seal", cost: 5, if_yes: :found("seal"), if_no: :found("motor") }]
-  expect written_cost(search) == "5.00"
+  expect written_cost(search.plan()) == "5.00"
 
   search.answer("seal", false)
   expect search.answer("motor", false) fails :contradiction("motor")
@@ -28,7 +18,7 @@ test "once the seal is cleared, the motor is found without a test" {
 test "a likelihood of 0 doesn't make a node a heading" {
   var nodes = pump()
   nodes[0].is_heading = false
-  expect start(nodes).plan().steps.size == 2 and written_cost(start(nodes)) == "11.00"
+  expect start(nodes).plan().steps.size == 2 and written_cost(start(nodes).plan()) == "11.00"
 }
 
 fn house(kitchen: Int = 1, kettle: Int = 20, boiler: Int = 8) -> List<Node> {
@@ -66,7 +56,7 @@ test "a heading wins a tie if it's the first in tree order" {
 
 test "a plan still asks about a node that's ruled out, but never finds it" {
   var search = start(lamp())
-  expect written_cost(search) == "4.00"
+  expect written_cost(search.plan()) == "4.00"
   expect search.plan().steps.any(step => step.if_no == :undecided(["supply", "cord"]))
 
   search.rule_out("supply")
@@ -80,7 +70,7 @@ test "a plan still asks about a node that's ruled out, but never finds it" {
 
   expect (plan.expected_cost - 34.0 / 9.0).abs() < 1e-12
   expect plan.text().ends_with("Expected cost: 3.78")
-  expect Search.new(search.tree).candidates() == ["supply", "fuse", "cord", "bulb"]
+  expect Search.new(search.tree).candidates() == lamp_parts
 }
 
 test "any node in the tree can be ruled out, except for the last candidate" {
@@ -121,24 +111,24 @@ test "a skip is accepted even if the question can't be asked, or was skipped alr
 
   search.skip("supply")
   search.skip("supply")
-  expect search.plan().steps.map(step => step.branch) == ["bulb", "fuse"]
-  expect written_cost(search) == "5.00"
+  expect branches_of(search.plan()) == ["bulb", "fuse"]
+  expect written_cost(search.plan()) == "5.00"
 }
 
 test "an answer about the root is refused if it's no, and tells us nothing if it's yes" {
   var search = start(lamp())
   expect search.answer("lamp", false) fails :contradiction("lamp")
   search.answer("lamp", true)
-  expect search.candidates() == ["supply", "fuse", "cord", "bulb"]
-  expect search.take_back() == Answer { branch: "lamp", is_under: true }
+  expect search.candidates() == lamp_parts
+  expect search.take_back() == yes_to("lamp")
   expect search.take_back() fails :no_answer
 }
 
 test "free questions come first, and the one that divides the likelihood better leads" {
   parts = [node("a", "top", 5, 1), node("b", "top", 1, 0), node("c", "top", 4, 0)]
   search = start([heading("top", none)] + parts)
-  expect search.plan().steps.map(step => step.branch) == ["c", "b"]
-  expect written_cost(search) == "0.00"
+  expect branches_of(search.plan()) == ["c", "b"]
+  expect written_cost(search.plan()) == "0.00"
 }
 
 // One in forty is too few to be swept away, so the search has to pass over it in every call.
@@ -149,7 +139,7 @@ test "one part that's ruled out among many is never counted" {
   expect search.answer("p40", true) fails :contradiction("p40")
   question = asks("p39", 1, yes: (1, 39), no: (38, 741))
   plan = search.plan()
-  expect search.next() == question and plan.steps.size == 38 and written_cost(search) == "13.67"
+  expect search.next() == question and plan.steps.size == 38 and written_cost(plan) == "13.67"
 
   search.answer("p39", false)
   expect search.next() == asks("p38", 1, yes: (1, 38), no: (37, 703))
@@ -163,5 +153,5 @@ test "a question about a ruled-out node can find the one candidate that's left u
   search.rule_out("fuse")
   expect search.plan().steps
     == [Step { branch: "supply", cost: 2, if_yes: :found("cord"), if_no: :found("bulb") }]
-  expect written_cost(search) == "2.00"
+  expect written_cost(search.plan()) == "2.00"
 }

@@ -1,7 +1,8 @@
 // Writes plans as JSON, as a program that imports the package would.
 import json
-import locate { Node, Plan }
-import ./samples { LargeSketch, lamp, node, start }
+import locate { Plan }
+import ./helpers { start }
+import ./samples { LargeSketch, lamp, node, with_ending }
 
 test "a whole plan is written as JSON" {
   expect json.encode(start(lamp()).plan())
@@ -36,12 +37,6 @@ test "a plan's JSON loses nothing, whatever its names and numbers" (
   sketch: LargeSketch,
   ending: Text,
 ) {
-  nodes = sketch.nodes().map(node => Node {
-    ..node,
-    name: "{node.name}:{ending}",
-    parent: node.parent.map(parent => "{parent}:{ending}"),
-  })
-
-  plan = start(nodes).plan()
+  plan = start(with_ending(sketch.nodes(), ending)).plan()
   expect json.decode_strict<Plan>(json.encode(plan)) == plan
 }

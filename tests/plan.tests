@@ -1,7 +1,8 @@
 import big
 import locate { Lead, Node, Plan, Search, Step }
+import ./helpers { picked_name, proposed, start, written_cost }
 import ./model { Model, exact }
-import ./samples { LargeSketch, Scale, Sketch, heading, lamp_as_part, node, start }
+import ./samples { LargeSketch, Scale, Sketch, heading, lamp_as_part, node }
 
 test "a plan has every question, and its expected cost" {
   plan = start(lamp_as_part()).plan()
@@ -102,16 +103,16 @@ test "a plan does what a live search does, at the cost that it says" (
 ) {
   nodes = sketch.nodes()
   var search = start(nodes)
-  for pick in skips.first_items(2) { search.skip(nodes[Int(pick) % nodes.size].name) }
+  for pick in skips.first_items(2) { search.skip(picked_name(nodes, pick)) }
   if cut_off is some(pick) {
-    branch = nodes[Int(pick) % nodes.size]
-    if search.candidates().any(name => not model.is_under(nodes, name, branch.name)) {
-      search.answer(branch.name, false)
+    branch = picked_name(nodes, pick)
+    if search.candidates().any(name => not model.is_under(nodes, name, branch)) {
+      search.answer(branch, false)
     }
   }
 
   for pick in ruled_out {
-    if search.candidates().size > 1 { search.rule_out(nodes[Int(pick) % nodes.size].name) }
+    if search.candidates().size > 1 { search.rule_out(picked_name(nodes, pick)) }
   }
 
   plan = search.plan()
@@ -166,18 +167,18 @@ test "a plan with large numbers agrees with the model, and has no spare steps" (
   nodes = sketch.nodes()
   var search = start(nodes), plain = Model.new(nodes)
   if skip is some(pick) {
-    branch = nodes[Int(pick) % nodes.size].name
+    branch = picked_name(nodes, pick)
     search.skip(branch)
     plain.skipped.push(branch)
   }
 
   if answer is some((pick, is_under)) {
-    branch = nodes[Int(pick) % nodes.size].name
+    branch = picked_name(nodes, pick)
     if plain.answer(branch, is_under) { search.answer(branch, is_under) }
   }
 
   for pick in ruled_out {
-    name = nodes[Int(pick) % nodes.size].name
+    name = picked_name(nodes, pick)
     if plain.rule_out(name) { search.rule_out(name) }
   }
 
@@ -218,15 +219,15 @@ test "of the two parts under an impossible node, the likelier is asked about fir
 test "a dear part that's nearly always at fault isn't asked about, but may be answered first" {
   others = List.filled_by(10, i => node("p{1 << i}", "top", 1 << i, 10))
   var search = start([heading("top", none), node("main", "top", 102_400, 21)] + others)
-  expect search.next() is :ask(question) and question.branch == "p512"
+  expect proposed(search) == "p512"
   plan = search.plan()
   expect plan.steps.size == 10 and plan.steps.all(step => step.branch != "main")
-  expect plan.expected_cost.to_fixed(2) == "99.21"
+  expect written_cost(plan) == "99.21"
 
   search.answer("main", false)
-  rest = search.plan().expected_cost
-  expect rest.to_fixed(2) == "19.89"
-  expect (21.0 + rest * 1023.0 / 103_423.0).to_fixed(2) == "21.20"
+  rest = search.plan()
+  expect written_cost(rest) == "19.89"
+  expect (21.0 + rest.expected_cost * 1023.0 / 103_423.0).to_fixed(2) == "21.20"
 }
 
 // No candidate's likelihood here is 0, and each is a trillion times what it was, give or take a
@@ -252,7 +253,7 @@ fn opening(a: Int, b: Int, c: Int, d: Int) -> (Text, Text) {
     node("d", "a", d, none),
   ]
   plan = start(nodes).plan()
-  (plan.steps[0].branch, plan.expected_cost.to_fixed(2))
+  (plan.steps[0].branch, written_cost(plan))
 }
 
 test "a trace of likelihood for just the zeros can change the plan" {

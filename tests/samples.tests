@@ -1,6 +1,7 @@
 // Trees for the tests to use.
-import locate { Amount, Node, Search, Tree }
+import locate { Amount, Node }
 import random
+import ./helpers { picked_row }
 
 pub fn node(name: Str, parent: Str?, likelihood: Int = 1, cost: Int? = 1) -> Node {
   Node { name, parent, likelihood, cost }
@@ -8,12 +9,6 @@ pub fn node(name: Str, parent: Str?, likelihood: Int = 1, cost: Int? = 1) -> Nod
 
 pub fn heading(name: Str, parent: Str?, cost: Int? = none) -> Node {
   Node { name, parent, likelihood: 0, cost, is_heading: true }
-}
-
-pub fn start(nodes: [Node]) -> Search { Search.new(Tree.new(nodes)) }
-
-pub fn proposed(search: Search) -> Text? {
-  if search.next() is :ask(question) { question.branch } else { none }
 }
 
 // This is the README's lamp.
@@ -30,8 +25,20 @@ pub fn lamp() -> List<Node> {
 // Here the lamp itself is a candidate too, with a likelihood of 0.
 pub fn lamp_as_part() -> List<Node> { lamp().map(each => Node { ..each, is_heading: false }) }
 
+// The lamp's candidates, in tree order.
+pub const lamp_parts: List<Text> = ["supply", "fuse", "cord", "bulb"]
+
 pub fn pump() -> List<Node> {
   [heading("pump", none), node("seal", "pump", 9, 5), node("motor", "pump", 1, 60)]
+}
+
+// The same tree, with some text at the end of every name.
+pub fn with_ending(nodes: [Node], ending: Str) -> List<Node> {
+  nodes.map(each => Node {
+    ..each,
+    name: "{each.name}:{ending}",
+    parent: each.parent.map(parent => "{parent}:{ending}"),
+  })
 }
 
 // Few values make for many ties, zeros and free questions.
@@ -48,11 +55,11 @@ pub data Sketch { root: Sprout, others: List<Sprout>, seed: u16 }
 pub fn Sketch.nodes(self) -> List<Node> {
   var nodes: List<Node> = [@root.grown("n0", none)]
   for sprout in @others {
-    parent = Int(sprout.parent) % nodes.size
+    parent = picked_row(nodes, sprout.parent)
     nodes.push(sprout.grown("n{nodes.size}", "n{parent}"))
   }
 
-  if nodes.all(each => each.is_heading) { nodes[Int(@seed) % nodes.size].is_heading = false }
+  if nodes.all(each => each.is_heading) { nodes[picked_row(nodes, @seed)].is_heading = false }
 
   var rng = random.new(@seed)
   rng.shuffle(edit nodes)
@@ -99,7 +106,7 @@ pub fn LargeSketch.nodes(self) -> List<Node> {
   var nodes = @scale.apply(@sketch.nodes())
   for (pick, tweak) in @tweaks {
     room = Int.max_value() - nodes.sum(each => each.likelihood)
-    edit picked = nodes[Int(pick) % nodes.size]
+    edit picked = nodes[picked_row(nodes, pick)]
     match tweak {
       :less_likely => picked.likelihood = max(picked.likelihood - 1, 0)
       :cheaper => picked.cost = picked.cost.map(cost => max(cost - 1, 0))

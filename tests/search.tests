@@ -1,13 +1,12 @@
-import locate { Node, Question, Search, SearchError, Side }
+import locate { Node, Search, SearchError }
 import random
+import ./helpers { asks, picked_name, picked_row, proposed, start }
 import ./model { Model }
-import ./samples { LargeSketch, Sketch, lamp_as_part, node, proposed, start }
+import ./samples { LargeSketch, Sketch, lamp_as_part, node }
 
 test "answers narrow the search down to one node" {
   var search = start(lamp_as_part())
-  half = Side { count: 3, likelihood: 5 }
-  expect search.next()
-    == :ask(Question { branch: "supply", cost: 2, yes: half, no: Side { ..half, count: 2 } })
+  expect search.next() == asks("supply", 2, yes: (3, 5), no: (2, 5))
   search.answer("supply", true)
   expect search.candidates() == ["supply", "fuse", "cord"] and proposed(search) == "fuse"
   search.answer("fuse", true)
@@ -66,9 +65,7 @@ test "ruling out a node keeps those under it, and its question" {
   var search = start(lamp_as_part())
   search.rule_out("supply")
   expect search.candidates() == ["lamp", "fuse", "cord", "bulb"]
-  yes = Side { count: 2, likelihood: 4 }
-  no = Side { count: 2, likelihood: 5 }
-  expect search.next() == :ask(Question { branch: "supply", cost: 2, yes, no })
+  expect search.next() == asks("supply", 2, yes: (2, 4), no: (2, 5))
 }
 
 test "ruling out a node affects no other search on the tree" {
@@ -97,10 +94,10 @@ test message {
 test "truthful answers never lose the target" (sketch: Sketch, pick: u8, cleared: List<u8>) {
   nodes = sketch.nodes()
   parts = nodes.filter(each => not each.is_heading)
-  target = parts[Int(pick) % parts.size].name
+  target = picked_name(parts, pick)
   var search = start(nodes)
   for other in cleared {
-    name = nodes[Int(other) % nodes.size].name
+    name = picked_name(nodes, other)
     if name != target { search.rule_out(name) }
   }
 
@@ -116,7 +113,7 @@ test "taking back answers retraces the search" (sketch: Sketch, answers: List<(u
   var search = start(nodes), earlier = List<Search>()
   for (pick, is_under) in answers {
     before = search
-    search.answer(nodes[Int(pick) % nodes.size].name, is_under) catch :contradiction(_) { continue }
+    search.answer(picked_name(nodes, pick), is_under) catch :contradiction(_) { continue }
     earlier.push(before)
   }
 
@@ -133,7 +130,7 @@ test "taking back answers retraces the search" (sketch: Sketch, answers: List<(u
 type Move = answer(u8?, Bool) | skip(u8?) | rule_out(u8?) | take_back
 
 fn subject(search: Search, nodes: [Node], pick: u8?) -> Text? {
-  if pick is some(number) { nodes[Int(number) % nodes.size].name } else { proposed(search) }
+  if pick is some(number) { picked_name(nodes, number) } else { proposed(search) }
 }
 
 fn compare_with_model(nodes: [Node], moves: [Move]) {
@@ -201,7 +198,7 @@ test "a search agrees with the model while every node is ruled out, and one alwa
 
   rng.shuffle(edit picks)
   var all_moves = picks.map(pick => Move.rule_out(pick))
-  for (place, move) in moves { all_moves.insert(Int(place) % all_moves.size, move) }
+  for (place, move) in moves { all_moves.insert(picked_row(all_moves, place), move) }
   compare_with_model(nodes, all_moves)
 }
 

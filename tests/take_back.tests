@@ -1,11 +1,6 @@
 // Taking back answers about a lamp.
-import locate { Answer, Question, Side }
-import ./samples { lamp, proposed, start }
-
-const all_parts: List<Text> = ["supply", "fuse", "cord", "bulb"]
-
-fn yes_to(branch: Str) -> Answer { Answer { branch, is_under: true } }
-fn no_to(branch: Str) -> Answer { Answer { branch, is_under: false } }
+import ./helpers { asks, branches_of, no_to, proposed, start, written_cost, yes_to }
+import ./samples { lamp, lamp_parts }
 
 test "a wrong answer is taken back, and the right one is then accepted" {
   var search = start(lamp())
@@ -15,11 +10,9 @@ test "a wrong answer is taken back, and the right one is then accepted" {
   expect search.answer("supply", true) fails :contradiction("supply")
 
   expect search.take_back() == no_to("supply")
-  expect search.candidates() == all_parts
-  yes = Side { count: 3, likelihood: 5 }
-  no = Side { count: 1, likelihood: 5 }
-  expect search.next() == :ask(Question { branch: "supply", cost: 2, yes, no })
-  expect search.plan() == plan and plan.steps.size == 2 and plan.expected_cost.to_fixed(2) == "4.00"
+  expect search.candidates() == lamp_parts
+  expect search.next() == asks("supply", 2, yes: (3, 5), no: (1, 5))
+  expect search.plan() == plan and plan.steps.size == 2 and written_cost(plan) == "4.00"
 
   search.answer("supply", true)
   expect proposed(search) == "fuse"
@@ -34,9 +27,9 @@ test "answers are taken back from the last to the first, even once it's undecide
   expect search.take_back() == no_to("fuse")
   expect search.candidates() == ["supply", "fuse", "cord"] and proposed(search) == "fuse"
   expect search.take_back() == yes_to("supply")
-  expect search.candidates() == all_parts
+  expect search.candidates() == lamp_parts
   expect search.take_back() fails :no_answer
-  expect search.candidates() == all_parts
+  expect search.candidates() == lamp_parts
 }
 
 test "a new search has no answer to take back" {
@@ -74,7 +67,7 @@ test "answers to questions that weren't proposed count, and others can follow a 
   expect search.next() == :found("fuse")
   expect search.take_back() == yes_to("fuse")
   expect search.take_back() == no_to("cord")
-  expect search.candidates() == all_parts
+  expect search.candidates() == lamp_parts
 }
 
 test "a copy takes back an earlier answer, and the original keeps its own" {
@@ -82,7 +75,7 @@ test "a copy takes back an earlier answer, and the original keeps its own" {
   search.answer("supply", true)
   var other = copy search
   expect other.take_back() == yes_to("supply")
-  expect other.candidates() == all_parts and search.candidates() == ["supply", "fuse", "cord"]
+  expect other.candidates() == lamp_parts and search.candidates() == ["supply", "fuse", "cord"]
   expect search.take_back() == yes_to("supply")
 }
 
@@ -91,7 +84,7 @@ test "a question that was skipped after an answer stays skipped" {
   search.answer("supply", true)
   search.skip("supply")
   expect search.take_back() == yes_to("supply")
-  expect search.candidates() == all_parts and proposed(search) == "bulb"
+  expect search.candidates() == lamp_parts and proposed(search) == "bulb"
   expect search.plan().steps.all(step => step.branch != "supply")
   expect search.take_back() fails :no_answer
 }
@@ -102,8 +95,8 @@ test "a skip that outlasts an answer changes the plan" {
   search.skip("fuse")
   search.take_back()
   plan = search.plan()
-  expect plan.steps.map(step => step.branch) == ["supply"]
-  expect plan.expected_cost.to_fixed(2) == "2.00"
+  expect branches_of(plan) == ["supply"]
+  expect written_cost(plan) == "2.00"
 }
 
 test "a node that was ruled out after an answer stays out, even if that answer had dropped it" {
@@ -112,7 +105,7 @@ test "a node that was ruled out after an answer stays out, even if that answer h
   search.answer("supply", true)
   search.rule_out(name)
   expect search.take_back() == yes_to("supply")
-  expect search.candidates() == all_parts.filter(other => other != name)
+  expect search.candidates() == lamp_parts.filter(other => other != name)
   expect search.take_back() fails :no_answer
 }
 
@@ -123,7 +116,7 @@ test "a refused ruling out doesn't keep the node from coming back later" {
   search.take_back()
   search.answer("bulb", false)
   search.take_back()
-  expect search.candidates() == all_parts
+  expect search.candidates() == lamp_parts
 }
 
 test "a node that's ruled out while an answer has dropped it isn't counted once that's taken back" {

@@ -1,7 +1,8 @@
 // Reads a plan's text back as a technician would, to check that it says what the plan does.
 import json
-import locate { Lead, Node, Plan, SearchError, Step, TreeError }
-import ./samples { LargeSketch, lamp, node, start }
+import locate { Lead, Plan, SearchError, Step, TreeError }
+import ./helpers { start }
+import ./samples { LargeSketch, lamp, node, with_ending }
 
 fn read_lead(text: Str) -> Lead {
   if text.strip_prefix("go to ") is some(number) {
@@ -35,13 +36,7 @@ test "the written plan reads back as the same plan, whatever the names" (
   other: Text,
 ) {
   for ending in [other, `", "n1`, "\n   no: go to 1\r\n", `"? (cost 0) \`] {
-    nodes = sketch.nodes().map(node => Node {
-      ..node,
-      name: "{node.name}:{ending}",
-      parent: node.parent.map(parent => "{parent}:{ending}"),
-    })
-
-    plan = start(nodes).plan()
+    plan = start(with_ending(sketch.nodes(), ending)).plan()
     text = plan.text()
     lines = text.lines()
     body = lines[..lines.size - 1]

@@ -1,5 +1,6 @@
 import locate { Node, Search, Tree, TreeError }
-import ./model
+import ./helpers { picked_name, picked_row, start }
+import ./model { Model }
 import ./samples { LargeSketch, Sketch, heading, node, pump }
 
 test "a node is under itself and its ancestors, and nothing else" (sketch: Sketch) {
@@ -54,7 +55,7 @@ fn compare_with_model(nodes: [Node]) {
   }
 
   expect faults == []
-  expect Search.new(tree).candidates() == model.Model.new(nodes).names()
+  expect Search.new(tree).candidates() == Model.new(nodes).names()
 }
 
 test "every way of naming up to three nodes and their parents is judged rightly" {
@@ -87,12 +88,12 @@ test "a damaged tree is refused for a fault that it has" (sketch: LargeSketch, d
   var nodes = sketch.nodes()
   for (pick, damage) in damages {
     if nodes.is_empty() { break }
-    row = Int(pick) % nodes.size
+    row = picked_row(nodes, pick)
     match damage {
       :drop => nodes.remove(row)
       :repeat => nodes.push(nodes[row])
-      :rename_as(other) => nodes[row].name = nodes[Int(other) % nodes.size].name
-      :move_under(other) => nodes[row].parent = nodes[Int(other) % nodes.size].name
+      :rename_as(other) => nodes[row].name = picked_name(nodes, other)
+      :move_under(other) => nodes[row].parent = picked_name(nodes, other)
       :orphan(parent) => nodes[row].parent = parent
       :likelihood(likelihood) => nodes[row].likelihood = likelihood
       :cost(cost) => nodes[row].cost = cost
@@ -112,7 +113,7 @@ test "a node that hangs from a circle is refused too" {
 
 test "names are compared byte for byte, and may be empty" {
   nodes = [node("", none), node("a", ""), node("A", "a"), node("a ", ""), node("\u{e9}", "A")]
-  expect Search.new(Tree.new(nodes)).candidates() == ["", "a", "A", "\u{e9}", "a "]
+  expect start(nodes).candidates() == ["", "a", "A", "\u{e9}", "a "]
   expect Tree.new(nodes + [node("x", "e\u{301}")]) fails :unknown_parent("x")
 }
 
