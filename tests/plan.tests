@@ -29,12 +29,6 @@ test "with no likelihoods to go by, a chain is cut in half each time" {
   expect start(chain).plan().expected_cost == 3.0
 }
 
-test "once all the likelihood is ruled out, the candidates that are left are equally likely" {
-  var search = start([node("a", none, 9), node("b", "a", 0), node("c", "a", 0), node("d", "a", 0)])
-  search.rule_out("a")
-  expect (search.plan().expected_cost - 5.0 / 3.0).abs() < 1e-12
-}
-
 test "the largest likelihoods and costs don't overflow" {
   half = Int.max_value() / 2
   most = Int.max_value()

@@ -32,6 +32,18 @@ pub fn pump() -> List<Node> {
   [heading("pump", none), node("seal", "pump", 9, 5), node("motor", "pump", 1, 60)]
 }
 
+// The kitchen, the kettle and the boiler all divide the two candidates in the same way. The
+// parameters are their costs.
+pub fn house(kitchen: Int = 1, kettle: Int = 20, boiler: Int = 8) -> List<Node> {
+  [
+    heading("house", none),
+    heading("kitchen", "house", kitchen),
+    node("boiler", "house", 1, boiler),
+    heading("attic", "house", 0),
+    node("kettle", "kitchen", 3, kettle),
+  ]
+}
+
 // The same tree, with some text at the end of every name.
 pub fn with_ending(nodes: [Node], ending: Str) -> List<Node> {
   nodes.map(each => Node {

@@ -43,45 +43,6 @@ test "an answer that's refused changes nothing" {
   expect search.candidates() == ["supply", "fuse", "cord"]
 }
 
-test "a skipped question isn't asked again, even when it's the only one that would help" {
-  var search = start(lamp_as_part())
-  search.skip("supply")
-  expect search.candidates().size == 5 and proposed(search) == "bulb"
-  search.answer("bulb", false)
-  expect proposed(search) == "fuse"
-  search.answer("fuse", false)
-  expect search.next() == :undecided(["lamp", "supply", "cord"])
-
-  search.answer("supply", false)
-  expect search.next() == :found("lamp")
-}
-
-test "only a node in the tree can be skipped" {
-  var search = start(lamp_as_part())
-  expect search.skip("shade") fails :unknown_branch("shade")
-}
-
-test "ruling out a node keeps those under it, and its question" {
-  var search = start(lamp_as_part())
-  search.rule_out("supply")
-  expect search.candidates() == ["lamp", "fuse", "cord", "bulb"]
-  expect search.next() == asks("supply", 2, yes: (2, 4), no: (2, 5))
-}
-
-test "ruling out a node affects no other search on the tree" {
-  var search = start(lamp_as_part())
-  earlier = search
-  search.rule_out("supply")
-  expect earlier.candidates().has("supply") and Search.new(search.tree).candidates().has("supply")
-}
-
-test "an answer that only a ruled-out node agrees with is refused" {
-  var search = start(lamp_as_part())
-  search.rule_out("bulb")
-  expect search.answer("bulb", true) fails :contradiction("bulb")
-  expect search.candidates() == ["lamp", "supply", "fuse", "cord"]
-}
-
 fn message(error: SearchError) -> Text { "{error}" }
 
 test message {
@@ -106,24 +67,6 @@ test "truthful answers never lose the target" (sketch: Sketch, pick: u8, cleared
     search.answer(question.branch, model.is_under(nodes, target, question.branch))
     expect search.candidates().has(target) and search.candidates().size < before
   }
-}
-
-test "taking back answers retraces the search" (sketch: Sketch, answers: List<(u8, Bool)>) {
-  nodes = sketch.nodes()
-  var search = start(nodes), earlier = List<Search>()
-  for (pick, is_under) in answers {
-    before = search
-    search.answer(picked_name(nodes, pick), is_under) catch :contradiction(_) { continue }
-    earlier.push(before)
-  }
-
-  for before in reverse earlier {
-    search.take_back()
-    expect search.candidates() == before.candidates()
-    expect search.next() == before.next() and search.plan() == before.plan()
-  }
-
-  expect search.take_back() fails :no_answer
 }
 
 // A move is about the question that was proposed, or else about the node that its number picks.

@@ -1,6 +1,7 @@
-// Taking back answers about a lamp.
-import ./helpers { asks, branches_of, no_to, proposed, start, written_cost, yes_to }
-import ./samples { lamp, lamp_parts }
+// Taking back answers. ruling_out.tests and skipping.tests have what outlasts that.
+import locate { Search }
+import ./helpers { asks, no_to, picked_name, proposed, start, written_cost, yes_to }
+import ./samples { Sketch, lamp, lamp_parts }
 
 test "a wrong answer is taken back, and the right one is then accepted" {
   var search = start(lamp())
@@ -55,6 +56,15 @@ test "an answer that told us nothing new counts" {
   expect search.candidates() == ["supply", "fuse", "cord"]
 }
 
+test "an answer about the root is refused if it's no, and tells us nothing if it's yes" {
+  var search = start(lamp())
+  expect search.answer("lamp", false) fails :contradiction("lamp")
+  search.answer("lamp", true)
+  expect search.candidates() == lamp_parts
+  expect search.take_back() == yes_to("lamp")
+  expect search.take_back() fails :no_answer
+}
+
 test "answers to questions that weren't proposed count, and others can follow a taking back" {
   var search = start(lamp())
   search.answer("cord", false)
@@ -79,56 +89,20 @@ test "a copy takes back an earlier answer, and the original keeps its own" {
   expect search.take_back() == yes_to("supply")
 }
 
-test "a question that was skipped after an answer stays skipped" {
-  var search = start(lamp())
-  search.answer("supply", true)
-  search.skip("supply")
-  expect search.take_back() == yes_to("supply")
-  expect search.candidates() == lamp_parts and proposed(search) == "bulb"
-  expect search.plan().steps.all(step => step.branch != "supply")
+test "taking back answers retraces the search" (sketch: Sketch, answers: List<(u8, Bool)>) {
+  nodes = sketch.nodes()
+  var search = start(nodes), earlier = List<Search>()
+  for (pick, is_under) in answers {
+    before = search
+    search.answer(picked_name(nodes, pick), is_under) catch :contradiction(_) { continue }
+    earlier.push(before)
+  }
+
+  for before in reverse earlier {
+    search.take_back()
+    expect search.candidates() == before.candidates()
+    expect search.next() == before.next() and search.plan() == before.plan()
+  }
+
   expect search.take_back() fails :no_answer
-}
-
-test "a skip that outlasts an answer changes the plan" {
-  var search = start(lamp())
-  search.answer("supply", true)
-  search.skip("fuse")
-  search.take_back()
-  plan = search.plan()
-  expect branches_of(plan) == ["supply"]
-  expect written_cost(plan) == "2.00"
-}
-
-test "a node that was ruled out after an answer stays out, even if that answer had dropped it" {
-  name = each("supply", "fuse", "cord", "bulb")
-  var search = start(lamp())
-  search.answer("supply", true)
-  search.rule_out(name)
-  expect search.take_back() == yes_to("supply")
-  expect search.candidates() == lamp_parts.filter(other => other != name)
-  expect search.take_back() fails :no_answer
-}
-
-test "a refused ruling out doesn't keep the node from coming back later" {
-  var search = start(lamp())
-  search.answer("bulb", true)
-  expect search.rule_out("bulb") fails :last_candidate("bulb")
-  search.take_back()
-  search.answer("bulb", false)
-  search.take_back()
-  expect search.candidates() == lamp_parts
-}
-
-test "a node that's ruled out while an answer has dropped it isn't counted once that's taken back" {
-  var search = start(lamp())
-  search.answer("supply", false)
-  search.rule_out("fuse")
-  expect search.rule_out("bulb") fails :last_candidate("bulb")
-  search.take_back()
-  expect search.candidates() == ["supply", "cord", "bulb"]
-
-  for name in ["supply", "supply", "cord"] { search.rule_out(name) }
-  expect search.rule_out("bulb") fails :last_candidate("bulb")
-  expect search.answer("supply", true) fails :contradiction("supply")
-  expect search.next() == :found("bulb")
 }
