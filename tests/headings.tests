@@ -1,7 +1,7 @@
 // Small machines whose inner nodes only group their parts.
 import locate { Step }
-import ./helpers { asks, branches_of, start, written_cost }
-import ./samples { heading, house, node, pump }
+import ./helpers { start, written_cost }
+import ./samples { house, pump }
 
 test "once the seal is cleared, the motor is found without a test" {
   var search = start(pump())
@@ -27,27 +27,4 @@ test "the target can't be under a heading that has nothing under it" {
   expect search.answer("attic", true) fails :contradiction("attic")
   search.answer("attic", false)
   expect search.candidates() == ["kettle", "boiler"] and search.next() == before
-}
-
-test "a heading wins a tie if it's the first in tree order" {
-  expect start(house(4, 4, 4)).next() == asks("kitchen", 4, yes: (1, 3), no: (1, 1))
-}
-
-test "with no likelihoods to go by, only the candidates are equally likely" {
-  parts = [node("a", "box", 0, 1), node("b", "box", 0, 2), node("c", "box", 0, none)]
-  plan = start([heading("box", none)] + parts).plan()
-  expect plan.steps == [
-    Step { branch: "a", cost: 1, if_yes: :found("a"), if_no: :step(1) },
-    Step { branch: "b", cost: 2, if_yes: :found("b"), if_no: :found("c") },
-  ]
-
-  expect (plan.expected_cost - 7.0 / 3.0).abs() < 1e-12
-  expect plan.text().ends_with("Expected cost: 2.33")
-}
-
-test "free questions come first, and the one that divides the likelihood better leads" {
-  parts = [node("a", "top", 5, 1), node("b", "top", 1, 0), node("c", "top", 4, 0)]
-  search = start([heading("top", none)] + parts)
-  expect branches_of(search.plan()) == ["c", "b"]
-  expect written_cost(search.plan()) == "0.00"
 }

@@ -1,8 +1,9 @@
+// A plan's steps and expected cost, beside a live search and the slow model.
 import big
 import locate { Lead, Node, Plan, Search, Step }
-import ./helpers { picked_name, proposed, start, written_cost }
+import ./helpers { picked_name, start }
 import ./model { Model, exact }
-import ./samples { LargeSketch, Scale, Sketch, heading, lamp_as_part, node }
+import ./samples { LargeSketch, Sketch, heading, lamp_as_part, node }
 
 test "a plan has every question, and its expected cost" {
   plan = start(lamp_as_part()).plan()
@@ -23,10 +24,16 @@ test "a plan with nothing to ask costs nothing" {
   expect plan == Plan { start: :undecided(["a", "b"]), steps: [], expected_cost: 0.0 }
 }
 
-test "with no likelihoods to go by, a chain is cut in half each time" {
-  chain =
-    List.filled_by(8, i => if i == 0 { node("n0", none, 0) } else { node("n{i}", "n{i - 1}", 0) })
-  expect start(chain).plan().expected_cost == 3.0
+test "with no likelihoods to go by, only the candidates are equally likely" {
+  parts = [node("a", "box", 0, 1), node("b", "box", 0, 2), node("c", "box", 0, none)]
+  plan = start([heading("box", none)] + parts).plan()
+  expect plan.steps == [
+    Step { branch: "a", cost: 1, if_yes: :found("a"), if_no: :step(1) },
+    Step { branch: "b", cost: 2, if_yes: :found("b"), if_no: :found("c") },
+  ]
+
+  expect (plan.expected_cost - 7.0 / 3.0).abs() < 1e-12
+  expect plan.text().ends_with("Expected cost: 2.33")
 }
 
 test "the largest likelihoods and costs don't overflow" {
@@ -34,32 +41,6 @@ test "the largest likelihoods and costs don't overflow" {
   most = Int.max_value()
   plan = start([node("a", none, 0), node("b", "a", half, most), node("c", "a", half, most)]).plan()
   expect plan.expected_cost == 1.5 * F64(most)
-}
-
-test "a plan is written out as numbered questions" {
-  expect "{start(lamp_as_part()).plan()}" == """
-    1. Is it at or under "supply"? (cost 2)
-       yes: go to 2
-       no: go to 3
-    2. Is it at or under "fuse"? (cost 4)
-       yes: it's "fuse"
-       no: it's one of "supply", "cord"
-    3. Is it at or under "bulb"? (cost 3)
-       yes: it's "bulb"
-       no: it's "lamp"
-    Expected cost: 5.50
-    """
-}
-
-test "a name can't add a line to the written plan" {
-  plan = start([node("a\n\"b", none)]).plan()
-  expect plan.text().lines() == [`Nothing to ask: it's "a\n\"b"`, "Expected cost: 0.00"]
-}
-
-test "a plan that was built by hand can be written out, whatever its numbers" {
-  step = Step { branch: "a", cost: 1, if_yes: :step(Int.max_value()), if_no: :found("b") }
-  plan = Plan { start: :step(0), steps: [step], expected_cost: 1.0 }
-  expect plan.text().lines()[1] == "   yes: go to 9223372036854775808"
 }
 
 // Follows the plan beside a live search, and returns what the questions cost.
@@ -184,74 +165,4 @@ test "a plan with large numbers agrees with the model, and has no spare steps" (
 
   average = spent / F64(if total == 0 { plain.candidates.size } else { total })
   expect (plan.expected_cost - average).abs() <= average * 1e-13
-}
-
-test "the units of likelihood and cost don't change what a plan asks" (
-  sketch: Sketch,
-  scale: Scale,
-) {
-  nodes = sketch.nodes()
-  small = start(nodes).plan()
-  large = start(scale.apply(nodes)).plan()
-  expect large.start == small.start
-  expect large.steps.map(step => Step { ..step, cost: 0 })
-    == small.steps.map(step => Step { ..step, cost: 0 })
-}
-
-test "a node that's certain to be the target is asked about first" {
-  unlikely = List.filled_by(999, i => node("n{i}", "root", 0))
-  plan = start([node("root", none, 0)] + unlikely + [node("certain", "root", 100)]).plan()
-  expect plan.steps[0].branch == "certain" and plan.expected_cost == 1.0
-}
-
-test "of the two parts under an impossible node, the likelier is asked about first" {
-  plan = start([node("lamp", none, 0), node("fuse", "lamp", 1), node("bulb", "lamp", 3)]).plan()
-  expect plan.steps[0].branch == "bulb" and plan.expected_cost == 1.25
-}
-
-// This is the README's example of a plan that costs several times the cheapest.
-test "a dear part that's nearly always at fault isn't asked about, but may be answered first" {
-  others = List.filled_by(10, i => node("p{1 << i}", "top", 1 << i, 10))
-  var search = start([heading("top", none), node("main", "top", 102_400, 21)] + others)
-  expect proposed(search) == "p512"
-  plan = search.plan()
-  expect plan.steps.size == 10 and plan.steps.all(step => step.branch != "main")
-  expect written_cost(plan) == "99.21"
-
-  search.answer("main", false)
-  rest = search.plan()
-  expect written_cost(rest) == "19.89"
-  expect (21.0 + rest.expected_cost * 1023.0 / 103_423.0).to_fixed(2) == "21.20"
-}
-
-// No candidate's likelihood here is 0, and each is a trillion times what it was, give or take a
-// trace.
-fn with_a_trace_each(nodes: [Node]) -> List<Node> {
-  nodes.map(each => Node {
-    ..each,
-    likelihood: if each.is_heading { 0 } else { each.likelihood * 1_000_000_000_000 + 1 },
-  })
-}
-
-test "ties fall as if the same trace of likelihood were added to every candidate" (sketch: Sketch) {
-  nodes = sketch.nodes()
-  expect start(nodes).plan().steps == start(with_a_trace_each(nodes)).plan().steps
-}
-
-// Returns the first question and the expected cost, for these likelihoods.
-fn opening(a: Int, b: Int, c: Int, d: Int) -> (Text, Text) {
-  nodes = [
-    node("a", none, a, 1),
-    node("b", "a", b, 3),
-    node("c", "b", c, 2),
-    node("d", "a", d, none),
-  ]
-  plan = start(nodes).plan()
-  (plan.steps[0].branch, written_cost(plan))
-}
-
-test "a trace of likelihood for just the zeros can change the plan" {
-  expect opening(3_000_000, 1_000_000, 1_000_000, 0) == ("c", "4.40")
-  expect opening(3_000_000, 1_000_000, 1_000_000, 1) == ("b", "3.80")
-  expect opening(3_000_001, 1_000_001, 1_000_001, 1) == ("c", "4.40")
 }

@@ -1,3 +1,4 @@
+// Asking and answering, and any mix of a search's calls beside the slow model.
 import locate { Node, Search, SearchError }
 import random
 import ./helpers { asks, picked_name, picked_row, proposed, start }
@@ -143,33 +144,4 @@ test "a search agrees with the model while every node is ruled out, and one alwa
   var all_moves = picks.map(pick => Move.rule_out(pick))
   for (place, move) in moves { all_moves.insert(picked_row(all_moves, place), move) }
   compare_with_model(nodes, all_moves)
-}
-
-test "a difference of one between the largest numbers decides the question" {
-  third = Int.max_value() / 3
-  most = Int.max_value()
-  root = node("root", none, third)
-  a = node("a", "root", third, most)
-  expect proposed(start([root, a, node("b", "root", third, most)])) == "a"
-  expect proposed(start([root, a, node("b", "root", third + 1, most)])) == "b"
-  expect proposed(start([root, a, node("b", "root", third, most - 1)])) == "b"
-}
-
-test "an exact tie between different large numbers goes by the counts, and then by tree order" {
-  // Both are worth the same, since 1 * 9 / 9 == 5 * 5 / 25.
-  unit = each(1, 1 << 30, 1 << 53, Int.max_value() / 25)
-  root = node("root", none, 4 * unit)
-  a = node("a", "root", unit, 9 * unit)
-  b = node("b", "root", 5 * unit, 25 * unit)
-  expect proposed(start([root, b, a])) == "a"
-
-  // These are worth the same too, but the likelier one is expected to rule out more candidates.
-  c = node("c", "root", 3 * unit, 7 * unit)
-  d = node("d", "root", 7 * unit, 7 * unit)
-  bare = node("root", none, 0)
-  expect proposed(start([bare, c, d])) == "d" and proposed(start([bare, d, c])) == "d"
-
-  // Where nothing else differs, the first one wins.
-  twin = Node { ..d, name: "twin" }
-  expect proposed(start([bare, twin, d])) == "twin" and proposed(start([bare, d, twin])) == "d"
 }

@@ -1,8 +1,10 @@
-// Reads a plan's text back as a technician would, to check that it says what the plan does.
+// A plan's text, and how it and the errors write a name.
 import json
 import locate { Lead, Plan, SearchError, Step, TreeError }
 import ./helpers { start }
-import ./samples { LargeSketch, lamp, node, with_ending }
+import ./samples { LargeSketch, lamp, lamp_as_part, node, with_ending }
+
+// These read a plan's text back as a technician would, to check that it says what the plan does.
 
 fn read_lead(text: Str) -> Lead {
   if text.strip_prefix("go to ") is some(number) {
@@ -53,6 +55,21 @@ test "the written plan reads back as the same plan, whatever the names" (
   }
 }
 
+test "a plan is written out as numbered questions" {
+  expect "{start(lamp_as_part()).plan()}" == """
+    1. Is it at or under "supply"? (cost 2)
+       yes: go to 2
+       no: go to 3
+    2. Is it at or under "fuse"? (cost 4)
+       yes: it's "fuse"
+       no: it's one of "supply", "cord"
+    3. Is it at or under "bulb"? (cost 3)
+       yes: it's "bulb"
+       no: it's "lamp"
+    Expected cost: 5.50
+    """
+}
+
 test "a plan with nothing to ask gives its outcome" {
   var search = start(lamp())
   search.answer("supply", true)
@@ -61,9 +78,20 @@ test "a plan with nothing to ask gives its outcome" {
     == [`Nothing to ask: it's one of "supply", "cord"`, "Expected cost: 0.00"]
 }
 
+test "a plan that was built by hand can be written out, whatever its numbers" {
+  step = Step { branch: "a", cost: 1, if_yes: :step(Int.max_value()), if_no: :found("b") }
+  plan = Plan { start: :step(0), steps: [step], expected_cost: 1.0 }
+  expect plan.text().lines()[1] == "   yes: go to 9223372036854775808"
+}
+
 test "the text doesn't show that a caller has moved the start" {
   plan = start(lamp()).plan()
   expect Plan { ..plan, start: :step(1) }.text() == plan.text()
+}
+
+test "a name can't add a line to the written plan" {
+  plan = start([node("a\n\"b", none)]).plan()
+  expect plan.text().lines() == [`Nothing to ask: it's "a\n\"b"`, "Expected cost: 0.00"]
 }
 
 test "a name that's found is escaped, whether or not JSON requires it" {

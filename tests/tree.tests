@@ -1,3 +1,4 @@
+// Which lists of nodes are accepted as a tree, and what's under what.
 import locate { Node, Search, Tree, TreeError }
 import ./helpers { picked_name, picked_row, start }
 import ./model { Model }
