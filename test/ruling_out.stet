@@ -1,36 +1,17 @@
 // Rules out most of a million nodes, one at a time, and panics if that takes more than seconds.
-import locate { Node, Search, Tree }
+import locate { Search, Tree }
 import random
-
-const million = 1_000_000
+import ./job { Job }
+import ./trees { Shape, heading_over, million, names_up_to }
 
 // Each job takes a second or less, and would take minutes if every call made a pass over the tree.
 const time_limit = 10s
 
-type Job { title: Text, began: MonotonicTime }
-
-fn Job.new(title: Str) -> Job { Job { title, began: Clock.monotonic() } }
-
-fn Job.check(self, holds: Bool, what: Str) {
-  if holds { return }
-  Log.line("{@title}: expected {what}")
-  panic("a job went wrong")
-}
-
-fn Job.check_time(self) {
-  @check(Clock.monotonic() - @began <= time_limit, "to finish in time")
-}
-
-fn Job.rule_out(self, edit search: Search, names: [Text]) {
+fn rule_out_in_time(job: Job, edit search: Search, names: [Text]) {
   for name in names {
     search.rule_out(name)
-    @check_time()
+    job.check_time()
   }
-}
-
-fn Job.finish(self) {
-  @check_time()
-  Console.print("{@title}: {Clock.monotonic() - @began}")
 }
 
 fn refuses_as_last(edit search: Search, name: Str) -> Bool {
@@ -38,23 +19,12 @@ fn refuses_as_last(edit search: Search, name: Str) -> Bool {
   false
 }
 
-fn bush(names: [Text]) -> Tree {
-  Tree.new(List.filled_by(names.size, row => {
-    parent: Text? = if row == 0 { none } else { names[(row - 1) / 4] }
-    Node { name: names[row], parent, likelihood: 1, cost: 1 }
-  }))
-}
+fn try_every_other_node(bush: Tree, names: [Text]) {
+  var search = Search.new(bush)
+  job = Job.new("every other node of a bush", time_limit)
+  rule_out_in_time(job, edit search, List.filled_by(names.size / 2, half => names[2 * half + 1]))
 
-fn star(names: [Text]) -> Tree {
-  top = Node { name: "top", likelihood: 0, cost: none, is_heading: true }
-  Tree.new([top] + names.map(name => Node { name, parent: "top", likelihood: 1, cost: 1 }))
-}
-
-fn try_every_other_node(names: [Text]) {
-  var search = Search.new(bush(names))
-  job = Job.new("every other node of a bush")
-  job.rule_out(edit search, List.filled_by(names.size / 2, half => names[2 * half + 1]))
-
+  // The even half of the million is left. The counts are those at or under n2, and the rest.
   :ask(question) = search.next() else panic("nothing is asked")
   job.check(question.branch == "n2", "a question about n2")
   job.check(question.yes.count == 174_763 and question.no.count == 325_237, "the true counts")
@@ -65,13 +35,13 @@ fn try_every_other_node(names: [Text]) {
 }
 
 // `between` has all the leaves but the first and the last.
-fn try_all_but_the_ends(title: Str, names: [Text], between: [Text]) {
+fn try_all_but_the_ends(title: Str, star: Tree, names: [Text], between: [Text]) {
   first = names[0]
   last = names[names.size - 1]
-  var search = Search.new(star(names))
-  job = Job.new(title)
+  var search = Search.new(star)
+  job = Job.new(title, time_limit)
   search.answer(first, false)
-  job.rule_out(edit search, between)
+  rule_out_in_time(job, edit search, between)
 
   job.check(refuses_as_last(edit search, last), "the last candidate to stay")
   job.check(search.next() == :found(last), "the last leaf to be found")
@@ -108,11 +78,11 @@ fn try_all_but_a_few(shape: Str, tree: Tree, order: Order, history: History) {
   others = order.arrange(everyone[few.size..])
   denied: List<Text> = if history == :nothing { [] } else { ["n4", "n9"] }
 
-  job = Job.new("all but a few of a {shape}, {order.name}, after {history.name}")
+  job = Job.new("all but a few of a {shape}, {order.name}, after {history.name}", time_limit)
   for branch in denied { search.answer(branch, false) }
   if history == :answers_taken_back { search.take_back() }
-  job.rule_out(edit search, others)
-  job.rule_out(edit search, others.first_items(50_000))
+  rule_out_in_time(job, edit search, others)
+  rule_out_in_time(job, edit search, others.first_items(50_000))
   for name in others.last_items(50_000) {
     search.skip(name)
     job.check_time()
@@ -134,14 +104,16 @@ fn try_all_but_a_few(shape: Str, tree: Tree, order: Order, history: History) {
 }
 
 fn main() {
-  names = List.filled_by(million, row => "n{row}")
-  try_every_other_node(names)
+  names = names_up_to(million)
+  bush = Tree.new(Shape.bush.nodes(million))
+  star = Tree.new(heading_over(names))
+  try_every_other_node(bush, names)
 
   between = names[1..million - 1]
-  try_all_but_the_ends("a star's leaves from the front", names, between)
-  try_all_but_the_ends("a star's leaves from the back", names, between.reversed())
+  try_all_but_the_ends("a star's leaves from the front", star, names, between)
+  try_all_but_the_ends("a star's leaves from the back", star, names, between.reversed())
 
-  for (shape, tree) in [("bush", bush(names)), ("star", star(names))] {
+  for (shape, tree) in [("bush", bush), ("star", star)] {
     for order in Order.all {
       for history in History.all { try_all_but_a_few(shape, tree, order, history) }
     }
