@@ -10,6 +10,7 @@ import ./candidates {
   Choice, are_candidates, best_question, is_allowed, is_chosen, is_measured, is_open,
   likelihood_fits, on_side, pruned, sides_add_up,
 }
+import ./outcome { outcome_of }
 import ./quoting { quoted }
 import ./split { Side, Split }
 import ./tree { Tree }
@@ -54,9 +55,17 @@ fn describe(lead: Lead) -> Text {
 // A question that has been given its number, but whose answers haven't been followed yet.
 type Waiting { choice: Choice, candidates: List<Int> }
 
+// Questions become steps in the order that they're queued, so a step can lead to one that's still
+// waiting.
 type Queue {
   waiting: Deque<Waiting> = Deque(),
+
+  // How many questions have ever been queued, which is the index that the next one's step will
+  // have.
   numbered: Int = 0,
+
+  // The candidates that reach each of those questions, by index. They let the proof say what a step
+  // is right for once it has left the queue, and they aren't kept at run time.
   groups: ProofOnly<List<List<Int>>> = proof_only([]),
 }
 
@@ -124,8 +133,10 @@ fn Queue.lead_to(edit self, tree: Tree, skipped: Set<Int>, take candidates: List
     return :step(@numbered - 1)
   }
 
-  names = candidates.map(node => tree.nodes[node].name)
-  if names.size == 1 { :found(names[0]) } else { :undecided(names) }
+  match take outcome_of(tree, candidates) {
+    :found(name) => :found(name)
+    :undecided(names) => :undecided(names)
+  }
 }
 
 // If no candidate has any likelihood, they count as equally likely.

@@ -10,6 +10,7 @@ import ./candidates {
   Choice, are_candidates, best_question, is_chosen, is_in_branch, is_measured, is_side, on_side,
   pruned, rejoined,
 }
+import ./outcome { outcome_of }
 import ./plan { Lead, Plan, is_planned, plan_for }
 import ./pool { Pool }
 import ./quoting { quoted }
@@ -125,14 +126,17 @@ pub fn Search.next(self) -> Next {
 
   claim if result is :undecided(names) { @are_in_tree_order(names) }
 
-  if best_question(@tree, @skipped, @pool.positions()) is some(choice) {
+  positions = @pool.positions()
+  if best_question(@tree, @skipped, positions) is some(choice) {
     split = choice.split
     branch = @tree.nodes[choice.branch].name
     return :ask(Question { branch, cost: split.cost, yes: split.yes, no: split.no })
   }
 
-  names = @candidates()
-  if names.size == 1 { :found(names[0]) } else { :undecided(names) }
+  match take outcome_of(@tree, positions) {
+    :found(name) => :found(name)
+    :undecided(names) => :undecided(names)
+  }
 }
 
 // Records whether the target is under a branch, which needn't be the one that was proposed. An
@@ -243,7 +247,7 @@ pub fn Search.candidates(self) -> List<Text> {
   claim every name: Text { result.has(name) == @is_possible(name) }
   claim @are_in_tree_order(result)
 
-  @pool.positions().map(node => @tree.nodes[node].name)
+  @tree.names_at(@pool.positions())
 }
 
 // Returns all that this search would ask from here on, if it's given only the answers to those

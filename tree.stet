@@ -140,6 +140,12 @@ internal fn Tree.covers(self, branch: Int, node: Int) -> Bool {
   branch <= node < @ends[branch]
 }
 
+internal fn Tree.names_at(self, positions: [Int]) -> List<Text> {
+  proved require every position in positions { 0 <= position < @nodes.size }
+
+  positions.map(position => @nodes[position].name)
+}
+
 fn check_numbers(nodes: [Node]) fails TreeError {
   claim if fails error { has_fault(nodes, error) }
   claim if succeeds {

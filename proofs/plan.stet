@@ -1,4 +1,4 @@
-// What's true of a plan while it's being built. `groups` has the candidates that reach each step.
+// What's true of a plan while it's being built. `groups` is the queue's field of that name.
 part of plan
 
 // Each waiting question is the right one for the group that has its number.
