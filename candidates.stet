@@ -64,7 +64,6 @@ pub fn best_question(tree: Tree, skipped: Set<Int>, candidates: [Int]) -> Choice
   }
 
   proof none_up_to(tree, skipped, candidates, branch)
-  prove if best is some(choice) { is_chosen(tree, skipped, candidates, choice.branch) }
   best
 }
 

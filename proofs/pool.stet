@@ -15,10 +15,6 @@ proof fn one_fewer_still_in(nodes: [Int], ruled_out: [Bool], node: Int) {
   spec before = still_in(nodes, ruled_out)
   spec after = still_in(nodes, marked)
   claim if nodes.has(node) { after.size == before.size - 1 } else { after == before }
-
-  if not nodes.has(node) {
-    filter_same(nodes, each => ruled_out.get(each) == false, each => marked.get(each) == false)
-  }
 }
 
 // Sweeping keeps the rest in order.

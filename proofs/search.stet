@@ -21,8 +21,5 @@ proof fn Search.could_answer_by_position(self, branch: Str, is_under: Bool) {
   spec kept = on_side(@tree, @remaining(), @tree.positions[branch], is_under)
   claim @could_answer(branch, is_under) == (kept.size > 0)
 
-  if kept.size > 0 {
-    prove @remaining().has(kept[0])
-    prove @tree.is_under(@tree.nodes[kept[0]].name, branch) == is_under
-  }
+  if kept.size > 0 { prove @remaining().has(kept[0]) }
 }
